@@ -1,0 +1,173 @@
+// How one driver gets from one second to the next.
+//
+// Speeds are in tenths of a mile an hour, and a unit of distance is what that covers in a second,
+// so all of the arithmetic is exact.
+
+pub const mph = 10
+pub const mile = 36_000
+pub const cruising_speed = 55 * mph
+
+// The most speed that any vehicle can lose in a second.
+pub const hardest_braking = 8 * mph
+
+// The room that's left between vehicles at a standstill, which is about nine feet.
+pub const standing_gap = 60
+
+// Drivers like to stay a second and a half behind the vehicle ahead.
+const headway_tenths = 15
+const comfortable_braking = 6 * mph
+const braking_for_bump = 4 * mph
+
+// A driver who eases off loses this much in a second, which is too little to alarm the next one.
+const easing = 7
+
+// To lose more than this in a second takes the brake pedal. A driver who has touched it keeps
+// braking firmly until they're `overreaction` slower than the vehicle ahead. That's what deepens a
+// slowdown as it passes down the line.
+const coasting = 2 * mph
+const firm_braking = 22
+const overreaction = 3 * mph
+
+pub type Speed = Int where 0 <= it <= cruising_speed
+
+// `acceleration` is the most speed that it can gain in a second on this climb. `gear_change` is how
+// many seconds it needs after braking before it can gain any. Only a delicate load has a
+// `bump_speed`, and the others take the bump as it comes.
+pub table Kind | label: Str | length: Int | acceleration: Int | gear_change: Size
+    | bump_speed: Speed? {
+  car    | "car"          | 110 | 25 | 1 | none
+  empty  | "empty truck"  | 480 | 12 | 1 | none
+  loaded | "loaded truck" | 480 | 5  | 3 | none
+  eggs   | "egg truck"    | 480 | 8  | 3 | 300
+  glass  | "glass truck"  | 480 | 8  | 3 | 250
+  horses | "horse truck"  | 480 | 8  | 3 | 350
+}
+
+pub type Cause = vehicle_ahead | bump | advice
+
+// A vehicle at one moment. `position` is that of its front.
+pub data State {
+  position: Int,
+  speed: Speed = cruising_speed,
+  // Why it's slower than it was a second ago, if it is.
+  cause: Cause? = none,
+  is_on_brakes: Bool = false,
+  gear_wait: Size = 0,
+}
+
+// What a driver can see of the vehicle ahead.
+pub data Ahead { rear: Int, speed: Speed }
+
+// All that a driver responds to in one second.
+pub data Scene { bump: Int, ahead: Ahead? = none, advised_speed: Speed? = none }
+
+// The gap at which a driver is content to follow at this speed.
+pub fn following_gap(speed: Speed) -> Size { standing_gap + speed * headway_tenths / 10 }
+
+// How far a vehicle still goes if it brakes as hard as it can from now on.
+fn stopping_distance(speed: Speed) -> Int {
+  seconds = speed / hardest_braking
+  seconds * speed - hardest_braking * seconds * (seconds + 1) / 2
+}
+
+// Whether a driver is clear of the vehicle ahead, and would stay so if both braked to a stop.
+pub spec fn is_safe(now: State, ahead: Ahead) -> Bool {
+  now.position + standing_gap <= ahead.rear
+    and now.position + stopping_distance(now.speed) + standing_gap
+      <= ahead.rear + stopping_distance(ahead.speed)
+}
+
+// The fastest that a driver can go this second and still stop, whatever the vehicle ahead does.
+fn safe_speed(position: Int, ahead: Ahead) -> Speed {
+  room = ahead.rear + stopping_distance(ahead.speed) - standing_gap - position
+  var speed: Speed = cruising_speed
+  while speed > 0 and speed + stopping_distance(speed) > room { speed -= 1 }
+  speed
+}
+
+// The speed that brings the gap smoothly to the one that the driver likes. This is the Krauss
+// car-following model.
+fn comfortable_speed(now: State, ahead: Ahead) -> Int {
+  spare_tenths = (ahead.rear - standing_gap - now.position) * 10 - ahead.speed * headway_tenths
+  response = headway_tenths * 2 * comfortable_braking + 10 * (now.speed + ahead.speed)
+  ahead.speed + (spare_tenths * 2 * comfortable_braking).floor_div(response)
+}
+
+fn limit_from_vehicle_ahead(now: State, ahead: Ahead) -> Int {
+  limit = min(safe_speed(now.position, ahead), comfortable_speed(now, ahead))
+  relieved_at = ahead.speed - overreaction
+  if now.is_on_brakes and now.speed > relieved_at {
+    return min(limit, max(relieved_at, now.speed - firm_braking))
+  }
+
+  limit
+}
+
+fn limit_from_bump(kind: Kind, now: State, bump: Int) -> Int? {
+  crossing_speed = try kind.bump_speed
+  if now.position - kind.length >= bump { return none }
+  distance = max(bump - now.position - now.speed, 0)
+  (crossing_speed * crossing_speed + 2 * braking_for_bump * distance).isqrt()
+}
+
+// The fastest that this cause lets the driver go, or none if it doesn't apply.
+fn limit_from(cause: Cause, kind: Kind, now: State, scene: Scene) -> Int? {
+  match cause {
+    :vehicle_ahead => limit_from_vehicle_ahead(now, try scene.ahead)
+    :bump => limit_from_bump(kind, now, scene.bump)
+    :advice => max(try scene.advised_speed, now.speed - easing)
+  }
+}
+
+// The driver goes as fast as the tightest limit allows, and if that means slowing down, that limit
+// is the cause.
+pub fn step(kind: Kind, now: State, scene: Scene) -> State {
+  claim result.position == now.position + result.speed
+  claim now.speed - hardest_braking <= result.speed <= now.speed + kind.acceleration
+
+  // Every slowdown has a cause, and it's something that this driver really faced.
+  claim (result.cause is not none) == (result.speed < now.speed)
+  claim if result.cause == :vehicle_ahead { scene.ahead is not none }
+  claim if result.cause == :bump {
+    kind.bump_speed is some(crossing)
+      and result.speed >= crossing
+      and now.position - kind.length < scene.bump
+  }
+
+  claim if result.cause == :advice {
+    scene.advised_speed is some(advised) and result.speed >= advised
+  }
+
+  // A driver who is safe stays safe, however hard the vehicle ahead brakes in the same second.
+  claim if scene.ahead is some(ahead) and is_safe(now, ahead) {
+    every later: Ahead {
+      if later.rear == ahead.rear + later.speed and later.speed >= ahead.speed - hardest_braking {
+        is_safe(result, later)
+      }
+    }
+  }
+
+  gain = if now.gear_wait > 0 { 0 } else { kind.acceleration }
+  var wanted: Int = min(now.speed + gain, cruising_speed), tightest: Cause? = none
+  for cause in Cause.all {
+    if limit_from(cause, kind, now, scene) is some(limit) and limit < wanted {
+      (wanted, tightest) = (limit, cause)
+    }
+  }
+
+  speed = max(wanted, max(now.speed - hardest_braking, 0))
+  is_on_brakes = now.speed - speed > coasting
+  State {
+    position: now.position + speed,
+    speed,
+    cause: if speed < now.speed { tightest } else { none },
+    is_on_brakes,
+    gear_wait: if is_on_brakes { kind.gear_change } else { remaining_gear_wait(now, scene) },
+  }
+}
+
+// A driver only starts to look for a gear once the vehicle ahead is pulling away.
+fn remaining_gear_wait(now: State, scene: Scene) -> Size {
+  is_held_up = scene.ahead is some(ahead) and ahead.speed <= now.speed
+  if is_held_up or now.gear_wait == 0 { now.gear_wait } else { now.gear_wait - 1 }
+}
