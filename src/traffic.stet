@@ -1,0 +1,127 @@
+// A whole line of vehicles on one lane, from the first second to the last. Vehicle 0 is in front.
+import ./driving { Ahead, Kind, Scene, Speed, State, cruising_speed, hardest_braking }
+
+// `spare_gap` is how much further back it starts than its driver would be content with.
+pub data Vehicle { kind: Kind, spare_gap: Size = 0, has_radio: Bool = true }
+
+// `start` is where the first vehicle is at second 0.
+pub data Road { vehicles: List<Vehicle>, start: Int, bump: Int, seconds: Size }
+
+// From second `start`, this driver eases off to `speed`, and `seconds` later drives on as usual.
+pub data Advice { driver: Size, start: Size, speed: Speed, seconds: Size }
+
+// One vehicle's state at each second.
+pub type Track = List<State>
+
+pub type Run {
+  pub readonly road: Road,
+  pub readonly advice: Advice?,
+  pub readonly tracks: List<Track>,
+}
+  claim @tracks.size == @road.vehicles.size
+  claim every track in @tracks { track.size == @road.seconds + 1 }
+
+  // No vehicle ever overlaps the one ahead.
+  claim every driver in 1..@tracks.size {
+    every second in 0..=@road.seconds {
+      @tracks[driver][second].position
+        < @tracks[driver - 1][second].position - @road.vehicles[driver - 1].kind.length
+    }
+  }
+
+  claim every driver, track in @tracks { is_possible(@road.vehicles[driver].kind, track) }
+  claim every driver, track in @tracks { is_explained(@road, @advice, driver, track) }
+
+// The vehicle moves by its speed, which never changes faster than it's able to.
+spec fn is_possible(kind: Kind, track: [State]) -> Bool {
+  every second in 1..track.size {
+    track[second].position == track[second - 1].position + track[second].speed
+      and -hardest_braking <= track[second].speed - track[second - 1].speed <= kind.acceleration
+  }
+}
+
+// Just the steps that lose speed have a cause, and it's one that this driver faced at that time.
+spec fn is_explained(road: Road, advice: Advice?, driver: Int, track: [State]) -> Bool {
+  kind = road.vehicles[driver].kind
+  every second in 1..track.size {
+    before = track[second - 1]
+    (track[second].cause is not none) == (track[second].speed < before.speed)
+      and match track[second].cause {
+        none => true
+        some(:vehicle_ahead) => driver > 0
+        some(:bump) => kind.bump_speed is not none and before.position - kind.length < road.bump
+        some(:advice) => advice is some(call)
+          and call.driver == driver
+          and call.start < second <= call.start + call.seconds
+      }
+  }
+}
+
+// This is the only way in which advice reaches a driver.
+fn advised_speed(advice: Advice?, driver: Size, second: Size) -> Speed? {
+  call = try advice
+  if call.driver == driver and 0 <= second - call.start < call.seconds { call.speed } else { none }
+}
+
+fn seen_from_behind(kind: Kind, state: State) -> Ahead {
+  Ahead { rear: state.position - kind.length, speed: state.speed }
+}
+
+// Returns none for the first driver, who has an open road.
+fn vehicle_ahead(road: Road, driver: Size, leader: [State], second: Size) -> Ahead? {
+  if driver == 0 { return none }
+  seen_from_behind(road.vehicles[driver - 1].kind, leader[second])
+}
+
+fn first_state(road: Road, driver: Size, leader: [State]) -> State {
+  ahead = vehicle_ahead(road, driver, leader, 0) else return State { position: road.start }
+  gap = driving.following_gap(cruising_speed) + road.vehicles[driver].spare_gap
+  State { position: ahead.rear - gap }
+}
+
+// A driver responds to no other vehicle than the one ahead, whose track is `leader`.
+fn drive(road: Road, advice: Advice?, driver: Size, leader: [State]) -> Track {
+  proved require driver < road.vehicles.size
+  proved require if driver > 0 {
+    leader.size == road.seconds + 1
+      and leader[0].speed == cruising_speed
+      and is_possible(road.vehicles[driver - 1].kind, leader)
+  }
+
+  claim result.size == road.seconds + 1 and result[0].speed == cruising_speed
+  claim is_possible(road.vehicles[driver].kind, result)
+  claim is_explained(road, advice, driver, result)
+  claim if driver > 0 {
+    every second in 0..=road.seconds {
+      result[second].position < leader[second].position - road.vehicles[driver - 1].kind.length
+    }
+  }
+
+  var track: Track = [first_state(road, driver, leader)]
+  for second in 0..road.seconds {
+    invariant if vehicle_ahead(road, driver, leader, second) is some(ahead) {
+      driving.is_safe(track[second], ahead)
+    }
+
+    scene = Scene {
+      bump: road.bump,
+      ahead: vehicle_ahead(road, driver, leader, second),
+      advised_speed: advised_speed(advice, driver, second),
+    }
+
+    track.push(driving.step(road.vehicles[driver].kind, track[second], scene))
+  }
+
+  track
+}
+
+pub fn Run.new(road: Road, advice: Advice?) -> Run uses nothing {
+  claim result.road == road and result.advice == advice
+
+  var tracks = List<Track>()
+  for driver in 0..road.vehicles.size {
+    tracks.push(drive(road, advice, driver, if driver == 0 { [] } else { tracks[driver - 1] }))
+  }
+
+  Run { road, advice, tracks }
+}

@@ -1,0 +1,39 @@
+import ./driving { mile, mph }
+
+fn convoy(kinds: [Kind]) -> Road {
+  vehicles = kinds.map(kind => Vehicle { kind, spare_gap: 400 })
+  Road { vehicles, start: 0, bump: mile / 2, seconds: 240 }
+}
+
+fn trucks_behind(first: Kind) -> Road { convoy([first] + List.filled(20, Kind.loaded)) }
+
+fn lowest_mph(run: Run) -> List<Int> {
+  run.tracks.map(track => (track.map(state => state.speed).min() else panic("no states")) / mph)
+}
+
+test "with nothing delicate on the road, nobody slows down" {
+  expect lowest_mph(Run.new(trucks_behind(:empty), none)).all(speed => speed == 55)
+}
+
+test "a brief slowdown at the bump deepens into a standstill further back" {
+  run = Run.new(trucks_behind(:eggs), none)
+  lowest = lowest_mph(run)
+  expect lowest[0] == 30 and lowest[20] == 0 and lowest.reversed().is_sorted()
+
+  stop = run.tracks[20].first_where(state => state.speed == 0) else panic("it never stopped")
+  expect stop.position < run.road.bump - mile / 5
+}
+
+test "easing off early dissolves the jam, and easing off late doesn't" {
+  early = Advice { driver: 3, start: 0, speed: 40 * mph, seconds: 60 }
+  expect lowest_mph(Run.new(trucks_behind(:eggs), early)).all(speed => speed >= 20)
+  expect lowest_mph(Run.new(trucks_behind(:eggs), Advice { ..early, start: 35 })).has(0)
+}
+
+test "advice lasts for as long as it says" {
+  run = Run.new(convoy([:empty]), Advice { driver: 0, start: 2, speed: 40 * mph, seconds: 3 })
+  expect run.tracks[0][..8].map(state => Int(state.speed))
+    == [550, 550, 550, 543, 536, 529, 541, 550]
+}
+
+test "an empty road has no tracks" { expect Run.new(convoy([]), none).tracks.is_empty() }
