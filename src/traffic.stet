@@ -31,6 +31,9 @@ pub type Run {
 
   claim every driver, track in @tracks { is_possible(@road.vehicles[driver].kind, track) }
   claim every driver, track in @tracks { is_explained(@road, @advice, driver, track) }
+  claim every driver, track in @tracks {
+    is_driven(@road, @advice, driver, if driver == 0 { [] } else { @tracks[driver - 1] }, track)
+  }
 
 // The vehicle moves by its speed, which never changes faster than it's able to.
 spec fn is_possible(kind: Kind, track: [State]) -> Bool {
@@ -57,6 +60,22 @@ spec fn is_explained(road: Road, advice: Advice?, driver: Int, track: [State]) -
   }
 }
 
+// Each state is the one that the driving rules give.
+spec fn is_driven(
+  road: Road,
+  advice: Advice?,
+  driver: Size,
+  leader: [State],
+  track: [State],
+) -> Bool {
+  first_state(road, driver, leader) returns _
+    and track[0] == first_state(road, driver, leader)
+    and every second in 0..road.seconds {
+      next_state(road, advice, driver, leader, second, track[second]) returns _
+        and track[second + 1] == next_state(road, advice, driver, leader, second, track[second])
+    }
+}
+
 // This is the only way in which advice reaches a driver.
 fn advised_speed(advice: Advice?, driver: Size, second: Size) -> Speed? {
   call = try advice
@@ -79,6 +98,23 @@ fn first_state(road: Road, driver: Size, leader: [State]) -> State {
   State { position: ahead.rear - gap }
 }
 
+fn next_state(
+  road: Road,
+  advice: Advice?,
+  driver: Size,
+  leader: [State],
+  second: Size,
+  now: State,
+) -> State {
+  scene = Scene {
+    bump: road.bump,
+    ahead: vehicle_ahead(road, driver, leader, second),
+    advised_speed: advised_speed(advice, driver, second),
+  }
+
+  driving.step(road.vehicles[driver].kind, now, scene)
+}
+
 // A driver responds to no other vehicle than the one ahead, whose track is `leader`.
 fn drive(road: Road, advice: Advice?, driver: Size, leader: [State]) -> Track {
   proved require driver < road.vehicles.size
@@ -91,6 +127,7 @@ fn drive(road: Road, advice: Advice?, driver: Size, leader: [State]) -> Track {
   claim result.size == road.seconds + 1 and result[0].speed == cruising_speed
   claim is_possible(road.vehicles[driver].kind, result)
   claim is_explained(road, advice, driver, result)
+  claim is_driven(road, advice, driver, leader, result)
   claim if driver > 0 {
     every second in 0..=road.seconds {
       result[second].position < leader[second].position - road.vehicles[driver - 1].kind.length
@@ -103,13 +140,7 @@ fn drive(road: Road, advice: Advice?, driver: Size, leader: [State]) -> Track {
       driving.is_safe(track[second], ahead)
     }
 
-    scene = Scene {
-      bump: road.bump,
-      ahead: vehicle_ahead(road, driver, leader, second),
-      advised_speed: advised_speed(advice, driver, second),
-    }
-
-    track.push(driving.step(road.vehicles[driver].kind, track[second], scene))
+    track.push(next_state(road, advice, driver, leader, second, track[second]))
   }
 
   track
@@ -124,4 +155,25 @@ pub fn Run.new(road: Road, advice: Advice?) -> Run uses nothing {
   }
 
   Run { road, advice, tracks }
+}
+
+// Advice can't reach a driver who is ahead of the one who gets it, or anyone before it starts.
+spec fn is_out_of_reach(advice: Advice?, driver: Int, second: Int) -> Bool {
+  if advice is some(call) { driver < call.driver or second <= call.start } else { true }
+}
+
+// Two runs on one road agree everywhere if they have the same advice, and otherwise wherever the
+// advice can't reach.
+pub proof fn replays_differ_only_through_advice(a: Run, b: Run, driver: Size, second: Size) {
+  require a.road == b.road, driver < a.tracks.size, second <= a.road.seconds
+  require a.advice == b.advice
+    or (is_out_of_reach(a.advice, driver, second) and is_out_of_reach(b.advice, driver, second))
+  decreases driver + second
+
+  claim a.tracks[driver][second] == b.tracks[driver][second]
+
+  if second > 0 { replays_differ_only_through_advice(a, b, driver, second - 1) }
+  if driver > 0 {
+    replays_differ_only_through_advice(a, b, driver - 1, max(second - 1, 0))
+  }
 }

@@ -37,3 +37,15 @@ test "advice lasts for as long as it says" {
 }
 
 test "an empty road has no tracks" { expect Run.new(convoy([]), none).tracks.is_empty() }
+
+test "a call takes effect a second later, and spreads back by one driver a second at most" {
+  road = trucks_behind(:eggs)
+  original = Run.new(road, none)
+  replay = Run.new(road, Advice { driver: 3, start: 10, speed: 40 * mph, seconds: 60 })
+  expect replay.tracks[..3] == original.tracks[..3]
+  expect replay.tracks[3][11] != original.tracks[3][11]
+  for driver in 3..road.vehicles.size {
+    reached = 11 + driver - 3
+    expect replay.tracks[driver][..reached] == original.tracks[driver][..reached]
+  }
+}
