@@ -21,9 +21,9 @@ const braking_for_bump = 4 * mph
 // A driver who eases off loses this much in a second, which is too little to alarm the next one.
 const easing = 7
 
-// To lose more than this in a second takes the brake pedal. A driver who has touched it keeps
-// braking firmly until they're `overreaction` slower than the vehicle ahead. That's what deepens a
-// slowdown as it passes down the line.
+// To lose more than this in a second takes the brake pedal. A driver who has touched it for the
+// vehicle ahead keeps braking firmly until they're `overreaction` slower than that vehicle. That's
+// what deepens a slowdown as it passes down the line.
 const coasting = 2 * mph
 const firm_braking = 22
 const overreaction = 3 * mph
@@ -96,7 +96,7 @@ fn comfortable_speed(now: State, ahead: Ahead) -> Int {
 fn limit_from_vehicle_ahead(now: State, ahead: Ahead) -> Int {
   limit = min(safe_speed(now.position, ahead), comfortable_speed(now, ahead))
   relieved_at = ahead.speed - overreaction
-  if now.is_on_brakes and now.speed > relieved_at {
+  if now.is_on_brakes and now.cause == :vehicle_ahead and now.speed > relieved_at {
     return min(limit, max(relieved_at, now.speed - firm_braking))
   }
 

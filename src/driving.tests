@@ -57,8 +57,14 @@ test "an advised driver eases off without the brake pedal" {
 
 test "a driver on the brakes ends up slower than the vehicle ahead" {
   scene = Scene { ..open_road, ahead: Ahead { rear: mile, speed: 30 * mph } }
-  braking = State { position: 0, speed: 31 * mph, is_on_brakes: true }
+  braking = State { position: 0, speed: 31 * mph, cause: :vehicle_ahead, is_on_brakes: true }
   expect drive(:loaded, braking, scene, 2)[2].speed == 27 * mph
+}
+
+test "braking for the bump doesn't make a driver react to a vehicle that's far ahead" {
+  scene = Scene { bump: mile, ahead: Ahead { rear: 5 * mile, speed: 10 * mph } }
+  states = drive(:eggs, State { position: 0 }, scene, 100)
+  expect states.all(state => state.speed >= 30 * mph and state.cause != :vehicle_ahead)
 }
 
 test "a loaded truck needs time to find a gear, once the road clears" {
