@@ -77,6 +77,13 @@ pub spec fn is_safe(now: State, ahead: Ahead) -> Bool {
       <= ahead.rear + stopping_distance(ahead.speed)
 }
 
+// Whether the vehicle ahead has given a driver no reason to slow down.
+pub spec fn is_undisturbed(now: State, ahead: Ahead) -> Bool {
+  ahead.speed == cruising_speed
+    and ahead.rear - now.position >= following_gap(cruising_speed)
+    and now.cause != :vehicle_ahead
+}
+
 // The fastest that a driver can go this second and still stop, whatever the vehicle ahead does.
 fn safe_speed(position: Int, ahead: Ahead) -> Speed {
   room = ahead.rear + stopping_distance(ahead.speed) - standing_gap - position
@@ -136,6 +143,11 @@ pub fn step(kind: Kind, now: State, scene: Scene) -> State {
 
   claim if result.cause == :advice {
     scene.advised_speed is some(advised) and result.speed >= advised
+  }
+
+  // A vehicle that cruises along at a comfortable distance is never blamed.
+  claim if scene.ahead is some(ahead) and is_undisturbed(now, ahead) {
+    result.cause != :vehicle_ahead
   }
 
   // A driver who is safe stays safe, however hard the vehicle ahead brakes in the same second.

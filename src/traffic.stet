@@ -31,6 +31,7 @@ pub type Run {
 
   claim every driver, track in @tracks { is_possible(@road.vehicles[driver].kind, track) }
   claim every driver, track in @tracks { is_explained(@road, @advice, driver, track) }
+  claim every driver in 1..@tracks.size { blames_fairly(@tracks[driver], @tracks[driver - 1]) }
   claim every driver, track in @tracks {
     is_driven(@road, @advice, driver, if driver == 0 { [] } else { @tracks[driver - 1] }, track)
   }
@@ -57,6 +58,17 @@ spec fn is_explained(road: Road, advice: Advice?, driver: Int, track: [State]) -
           and call.driver == driver
           and call.start < second <= call.start + call.seconds
       }
+  }
+}
+
+spec fn has_braked_before(track: [State], second: Int) -> Bool {
+  any earlier in 0..second { track[earlier].cause is not none }
+}
+
+// A driver only blames the vehicle ahead if that one had braked first.
+spec fn blames_fairly(track: [State], leader: [State]) -> Bool {
+  every second, state in track {
+    if state.cause == :vehicle_ahead { has_braked_before(leader, second) }
   }
 }
 
@@ -122,12 +134,14 @@ fn drive(road: Road, advice: Advice?, driver: Size, leader: [State]) -> Track {
     leader.size == road.seconds + 1
       and leader[0].speed == cruising_speed
       and is_possible(road.vehicles[driver - 1].kind, leader)
+      and is_explained(road, advice, driver - 1, leader)
   }
 
   claim result.size == road.seconds + 1 and result[0].speed == cruising_speed
   claim is_possible(road.vehicles[driver].kind, result)
   claim is_explained(road, advice, driver, result)
   claim is_driven(road, advice, driver, leader, result)
+  claim if driver > 0 { blames_fairly(result, leader) }
   claim if driver > 0 {
     every second in 0..=road.seconds {
       result[second].position < leader[second].position - road.vehicles[driver - 1].kind.length
@@ -138,6 +152,7 @@ fn drive(road: Road, advice: Advice?, driver: Size, leader: [State]) -> Track {
   for second in 0..road.seconds {
     invariant if vehicle_ahead(road, driver, leader, second) is some(ahead) {
       driving.is_safe(track[second], ahead)
+        and (driving.is_undisturbed(track[second], ahead) or has_braked_before(leader, second + 1))
     }
 
     track.push(next_state(road, advice, driver, leader, second, track[second]))

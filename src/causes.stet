@@ -1,0 +1,68 @@
+// Following a driver's braking back to what began it.
+import ./driving { Speed, State }
+import ./traffic { Run }
+
+// One driver at one second, which is a point on the chart.
+pub data Spot { driver: Size, second: Size }
+
+pub spec fn is_in(run: Run, spot: Spot) -> Bool {
+  spot.driver < run.tracks.size and spot.second <= run.road.seconds
+}
+
+pub fn state_at(run: Run, spot: Spot) -> State { run.tracks[spot.driver][spot.second] }
+
+// The driver's latest braking step, at this second or before it.
+fn last_braking(run: Run, spot: Spot) -> Spot? {
+  so_far = run.tracks[spot.driver][..spot.second + 1]
+  Spot { ..spot, second: try so_far.find_last_where(state => state.cause is not none) }
+}
+
+// Whether `prompt` is the latest braking that the driver at `braking` could have seen ahead.
+spec fn is_prompted_by(run: Run, braking: Spot, prompt: Spot) -> Bool {
+  state_at(run, braking).cause == :vehicle_ahead
+    and prompt.driver == braking.driver - 1
+    and prompt.second < braking.second
+    and every second in prompt.second + 1..braking.second {
+      run.tracks[prompt.driver][second].cause is none
+    }
+}
+
+// Returns this driver's latest braking step, then the one ahead that prompted it, and so on. It's
+// empty if the driver hasn't braked yet.
+pub fn chain_from(run: Run, spot: Spot) -> List<Spot> {
+  require spot.driver < run.tracks.size and spot.second <= run.road.seconds
+
+  claim result.is_empty()
+    == every second in 0..=spot.second { run.tracks[spot.driver][second].cause is none }
+  claim if result.first() is some(first) {
+    first.driver == spot.driver and first.second <= spot.second
+  }
+
+  claim every link in result { is_in(run, link) and state_at(run, link).cause is not none }
+  claim every at in 1..result.size { is_prompted_by(run, result[at - 1], result[at]) }
+
+  // The chain never breaks off before it reaches the bump or the player's own call.
+  claim if result.last() is some(origin) { state_at(run, origin).cause is some(:bump | :advice) }
+  claim terminates
+  claim never panics
+
+  var link = last_braking(run, spot) else return []
+  var chain: List<Spot> = [link]
+  while state_at(run, link).cause == :vehicle_ahead {
+    invariant chain.last() == link
+    invariant every at in 1..chain.size { is_prompted_by(run, chain[at - 1], chain[at]) }
+    decreases link.driver
+
+    seen = Spot { driver: link.driver - 1, second: link.second - 1 }
+    link = last_braking(run, seen) else never
+    chain.push(link)
+  }
+
+  chain
+}
+
+// How fast the driver was going before the unbroken stretch of braking that leads up to this spot.
+pub fn speed_before_braking(run: Run, spot: Spot) -> Speed {
+  so_far = run.tracks[spot.driver][..spot.second + 1]
+  (so_far.last_where(state => state.cause is none) else panic("nobody starts by braking")).speed
+}

@@ -1,0 +1,33 @@
+import ./driving { Kind, mile, mph }
+import ./traffic { Advice, Road, Vehicle }
+
+// An empty truck, the egg truck, and twenty loaded trucks.
+fn convoy() -> Road {
+  kinds = [Kind.empty, Kind.eggs] + List.filled(20, Kind.loaded)
+  vehicles = kinds.map(kind => Vehicle { kind, spare_gap: 400 })
+  Road { vehicles, start: 0, bump: mile / 2, seconds: 240 }
+}
+
+test "a standstill leads back through every driver to the egg truck at the bump" {
+  run = Run.new(convoy(), none)
+  second = run.tracks[21].find_where(state => state.speed == 0) else panic("it never stopped")
+  chain = chain_from(run, Spot { driver: 21, second: second + 3 })
+  expect chain[0] == Spot { driver: 21, second }
+  expect chain.map(link => Int(link.driver)) == List.filled_by(21, at => 21 - at)
+
+  origin = chain[20]
+  expect state_at(run, origin).cause == :bump and state_at(run, origin).speed == 30 * mph
+  expect speed_before_braking(run, origin) == 55 * mph
+}
+
+test "a driver who hasn't braked has no chain" {
+  run = Run.new(convoy(), none)
+  expect chain_from(run, Spot { driver: 0, second: 240 }).is_empty()
+  expect chain_from(run, Spot { driver: each(1, 21), second: each(0, 10) }).is_empty()
+}
+
+test "braking behind a called driver leads back to the call" {
+  run = Run.new(convoy(), Advice { driver: 3, start: 0, speed: 40 * mph, seconds: 60 })
+  origin = chain_from(run, Spot { driver: 8, second: 40 }).last() else panic("it didn't brake")
+  expect origin.driver == 3 and state_at(run, origin).cause == :advice
+}
