@@ -1,0 +1,51 @@
+// What a replay has to achieve, and whether it did.
+import ./causes { Spot }
+import ./driving { Speed }
+import ./traffic { Run }
+
+// Nobody may drop below `lowest_speed`, and everyone has to reach `summit` by second `deadline`.
+pub data Target { lowest_speed: Speed, summit: Int, deadline: Size }
+
+pub type Verdict = dissolved | too_slow | too_late
+
+pub fn judge(run: Run, target: Target) -> Verdict {
+  require target.deadline <= run.road.seconds
+
+  spec keeps_rolling = every track in run.tracks {
+    every state in track { state.speed >= target.lowest_speed }
+  }
+
+  spec is_on_time = every track in run.tracks { track[target.deadline].position >= target.summit }
+  claim (result == :dissolved) == (keeps_rolling and is_on_time)
+  claim (result == :too_slow) == not keeps_rolling
+
+  if run.tracks.any(track => track.any(state => state.speed < target.lowest_speed)) {
+    return :too_slow
+  }
+
+  if run.tracks.any(track => track[target.deadline].position < target.summit) { return :too_late }
+  :dissolved
+}
+
+// Where the lowest speed of the whole run is first reached, by the driver nearest the front.
+pub fn slowest_spot(run: Run) -> Spot {
+  var slowest = Spot { driver: 0, second: 0 }
+  for driver, track in run.tracks {
+    second = track.find_min_by(state => state.speed) else panic("a track is never empty")
+    if track[second].speed < causes.state_at(run, slowest).speed {
+      slowest = Spot { driver, second }
+    }
+  }
+
+  slowest
+}
+
+// How many vehicles come to a standstill.
+pub fn stopped_count(run: Run) -> Size {
+  run.tracks.count(track => track.any(state => state.speed == 0))
+}
+
+// The second at which the last vehicle reaches the summit, if it does before the run ends.
+pub fn finish_time(run: Run, summit: Int) -> Size? {
+  (try run.tracks.last()).find_where(state => state.position >= summit)
+}
