@@ -87,7 +87,7 @@ pub spec fn is_undisturbed(now: State, ahead: Ahead) -> Bool {
 // The fastest that a driver can go this second and still stop, whatever the vehicle ahead does.
 fn safe_speed(position: Int, ahead: Ahead) -> Speed {
   room = ahead.rear + stopping_distance(ahead.speed) - standing_gap - position
-  var speed: Speed = cruising_speed
+  var speed: Speed = room.clamp(0, cruising_speed)
   while speed > 0 and speed + stopping_distance(speed) > room { speed -= 1 }
   speed
 }
