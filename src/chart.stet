@@ -87,12 +87,18 @@ fn plot(chart: Chart, scale: Scale) -> List<List<Cell>> {
   cells
 }
 
+// The columns and rows that are left for the plot in a frame of this size.
+pub fn plot_size(columns: Size, rows: Size) -> (Size, Size) {
+  (max(columns - gutter, 0), max(rows - 1, 0))
+}
+
 // Draws nothing but the ground if the frame has no room for a plot.
 pub fn draw(edit frame: Frame, chart: Chart) {
   for row in 0..frame.rows { frame.put(0, row, " ".repeat(frame.columns), palette.label) }
-  if frame.columns <= gutter or frame.rows <= 1 { return }
+  (columns, rows) = plot_size(frame.columns, frame.rows)
+  if columns == 0 or rows == 0 { return }
 
-  scale = Scale { window: chart.window, columns: frame.columns - gutter, rows: frame.rows - 1 }
+  scale = Scale { window: chart.window, columns, rows }
   draw_mileposts(edit frame, scale)
   draw_times(edit frame, scale)
   draw_guides(edit frame, scale, chart)
