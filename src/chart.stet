@@ -14,7 +14,13 @@ pub data Window { first_second: Size, seconds: Size, bottom: Int, height: Size }
 // A place on the road, which is drawn as a dotted line.
 pub data Landmark { name: Text, position: Int }
 
-pub data Chart { run: read Run, window: Window, cursor: Spot, landmarks: List<Landmark> = [] }
+pub data Chart {
+  run: read Run,
+  window: Window,
+  cursor: Spot,
+  landmarks: List<Landmark> = [],
+  trail: List<Spot> = [],
+}
 
 // The mileposts are to the left of the plot, and the times are below it.
 const gutter = 6
@@ -104,6 +110,7 @@ pub fn draw(edit frame: Frame, chart: Chart) {
   draw_guides(edit frame, scale, chart)
   draw_lines(edit frame, scale, chart)
   for landmark in chart.landmarks { name_landmark(edit frame, scale, landmark) }
+  draw_trail(edit frame, scale, chart)
   draw_cursor(edit frame, scale, chart)
 }
 
@@ -184,6 +191,13 @@ fn draw_lines(edit frame: Frame, scale: Scale, chart: Chart) {
         )
       }
     }
+  }
+}
+
+fn draw_trail(edit frame: Frame, scale: Scale, chart: Chart) {
+  for link in chart.trail {
+    row = scale.row(causes.state_at(chart.run, link).position)
+    scale.put(edit frame, scale.column(link.second), row, "◆", palette.trail)
   }
 }
 

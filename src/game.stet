@@ -4,14 +4,25 @@ import ./driving { State }
 import ./levels { Level }
 import ./traffic { Run }
 
-pub type Motion = paused | playing
+pub type Motion = paused | playing | tracing
 pub type Dialog = briefing
+
+// A chain of braking, of which the player has followed the links up to `at`.
+pub data Trail { links: List<Spot>, at: Size } where at < links.size
+
+pub fn Trail.followed(self) -> [Spot] { @links[..@at + 1] }
+pub fn Trail.is_at_origin(self) -> Bool { @at == @links.size - 1 }
+
+// What the player has achieved in one level.
+pub data Progress { has_seen_bump: Bool = false, has_found_cause: Bool = false }
 
 pub type Game {
   pub readonly level_index: Size,
   original: Frozen<Run>,
   pub readonly cursor: Spot,
   pub readonly motion: Motion = :paused,
+  pub readonly trail: Trail? = none,
+  progress_by_level: List<Progress> = List.filled(levels.all.size, Progress {}),
   pub is_close_up: Bool = false,
   pub dialog: Dialog? = :briefing,
 }
@@ -28,9 +39,12 @@ pub fn Game.run(self) -> read Run { @original.value }
 
 pub fn Game.state(self) -> State { causes.state_at(@run(), @cursor) }
 
+pub fn Game.progress(self) -> Progress { @progress_by_level[@level_index] }
+
 // The levels form a ring, so the first comes after the last.
 pub fn Game.change_level(edit self, by: Int) {
-  self = Game.new((@level_index + by).floor_mod(levels.all.size))
+  next = Game.new((@level_index + by).floor_mod(levels.all.size))
+  self = Game { ..next, progress_by_level: @progress_by_level }
 }
 
 pub fn Game.move_time(edit self, seconds: Int) {
@@ -40,6 +54,7 @@ pub fn Game.move_time(edit self, seconds: Int) {
 
 // A negative number of places is toward the front.
 pub fn Game.move_driver(edit self, places: Int) {
+  if @motion == :tracing { @motion = :paused }
   @cursor.driver = (@cursor.driver + places).clamp(0, @run().tracks.size - 1)
 }
 
@@ -54,9 +69,65 @@ pub fn Game.toggle_playing(edit self) {
   @motion = :playing
 }
 
+// The trail, if the cursor is still on the link that was followed last.
+pub fn Game.trail_at_cursor(self) -> read Trail? {
+  trail = try @trail
+  if trail.links[trail.at] == @cursor { trail } else { none }
+}
+
+// Rewinds to the driver's latest braking, or from there to the braking that prompted it.
+pub fn Game.follow_cause(edit self) {
+  @motion = :paused
+  if @trail_at_cursor() is some(trail) {
+    if not trail.is_at_origin() { @go_to_link(trail.at + 1) }
+    return
+  }
+
+  links = causes.chain_from(@run(), @cursor)
+  if links.is_empty() { return }
+  is_on_first = links[0] == @cursor and links.size > 1
+  @trail = Trail { links, at: 0 }
+  @go_to_link(if is_on_first { 1 } else { 0 })
+}
+
+// Follows the rest of the chain, a link at each tick.
+pub fn Game.follow_to_origin(edit self) {
+  @follow_cause()
+  if @trail_at_cursor() is some(trail) and not trail.is_at_origin() { @motion = :tracing }
+}
+
+// Goes back along the trail, or returns to it if the cursor has wandered off.
+pub fn Game.retrace(edit self) {
+  @motion = :paused
+  trail = @trail else return
+  @go_to_link(if trail.links[trail.at] == @cursor { max(trail.at - 1, 0) } else { trail.at })
+}
+
+// The first link at which someone braked to a stop. A wave that only slowed people isn't the jam.
+pub fn Game.standstill_on_trail(self) -> Spot? {
+  (try @trail).links.first_where(link => causes.state_at(@run(), link).speed == 0)
+}
+
+fn Game.go_to_link(edit self, at: Size) {
+  edit trail = @trail else panic("there's no trail to follow")
+  trail.at = at
+  @cursor = trail.links[at]
+  if @state().cause != :bump { return }
+
+  @progress_by_level[@level_index].has_seen_bump = true
+  if @standstill_on_trail() is not none { @progress_by_level[@level_index].has_found_cause = true }
+}
+
 // Moves on by one frame of whatever is in motion.
 pub fn Game.tick(edit self) {
-  if @motion != :playing { return }
+  match @motion {
+    :paused => {}
+    :playing => @play_one_second()
+    :tracing => @follow_to_origin()
+  }
+}
+
+fn Game.play_one_second(edit self) {
   end = @run().road.seconds
   @cursor.second = min(@cursor.second + 1, end)
   if @cursor.second == end { @motion = :paused }

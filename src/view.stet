@@ -1,6 +1,7 @@
 // What the screen shows, and what each key does.
 import extra/term_ui as ui
 import extra/tui { Run, Style }
+import ./causes { Spot }
 import ./chart { Chart, Landmark, Window }
 import ./game { Dialog, Game }
 import ./levels
@@ -8,6 +9,11 @@ import ./palette { Pace }
 import ./words
 
 const frame_time = 40ms
+
+// Following a whole chain takes about this long, however many links it has.
+const tracing_time = 4s
+const longest_link_time = 120ms
+
 const long_jump = 10
 
 // The close-up gives each second a column, and each row about two trucks at a standstill.
@@ -22,23 +28,63 @@ pub fn show(edit game: Game) {
   show_heading(game)
   ui.canvas((edit frame) => chart.draw(edit frame, chart_of(game, frame.columns, frame.rows)))
   ui.label(words.status(game), style: bold)
-  show_keys([("←→", "time"), ("↑↓", "driver"), ("space", "play"), ("z", "zoom"), ("q", "quit")])
+  ui.label(" {words.story(game)}")
+  ui.label(" {words.coaching(game)}", style: Style { color: :yellow })
+  show_keys([
+    ("←→", "time"),
+    ("↑↓", "driver"),
+    ("t", "trace"),
+    ("space", "play"),
+    ("z", "zoom"),
+    ("q", "quit"),
+  ])
 
   if game.dialog is some(dialog) { return show_dialog(edit game, dialog) }
   handle_moves(edit game)
   handle_commands(edit game)
-  if game.motion != :paused and ui.every("motion", frame_time) { game.tick() }
+  if game.motion != :paused and ui.every("motion", tick_time(game)) { game.tick() }
+}
+
+fn tick_time(game: Game) -> Duration {
+  if game.motion == :tracing and game.trail is some(trail) {
+    return min(tracing_time / trail.links.size, longest_link_time)
+  }
+
+  frame_time
 }
 
 fn show_heading(game: Game) {
-  ui.label(" Level {game.level_index + 1} of {levels.all.size}: {game.level().title}", style: bold)
+  ui.row(() => {
+    ui.label(
+      " Level {game.level_index + 1} of {levels.all.size}: {game.level().title}",
+      style: bold,
+    )
+    ui.spacer()
+    show_mark("cause found", game.progress().has_found_cause)
+  })
+
   ui.label(" Target: {words.target_line(game.level().target)}")
 }
 
+fn show_mark(name: Str, is_earned: Bool) {
+  if is_earned {
+    ui.label("[x] {name} ", style: Style { color: :green, bold: true })
+  } else {
+    ui.label("[ ] {name} ", style: dim)
+  }
+}
+
 fn chart_of(game: Game, columns: Size, rows: Size) -> Chart {
-  landmarks: List<Landmark> = [Landmark { name: "summit", position: game.level().target.summit }]
+  var landmarks: List<Landmark> = [
+    Landmark { name: "summit", position: game.level().target.summit },
+  ]
+  if game.progress().has_seen_bump {
+    landmarks.push(Landmark { name: "bump", position: game.level().road.bump })
+  }
+
+  trail: List<Spot> = if game.trail is some(found) { found.followed() } else { [] }
   window = if game.is_close_up { close_up(game, columns, rows) } else { whole_climb(game.level()) }
-  Chart { run: game.run(), window, cursor: game.cursor, landmarks }
+  Chart { run: game.run(), window, cursor: game.cursor, landmarks, trail }
 }
 
 fn whole_climb(level: levels.Level) -> Window {
@@ -86,6 +132,9 @@ fn handle_moves(edit game: Game) {
 
 fn handle_commands(edit game: Game) {
   if ui.is_pressed(:char(' ')) { game.toggle_playing() }
+  if ui.is_pressed(:char('t')) { game.follow_cause() }
+  if ui.is_pressed(:char('T')) { game.follow_to_origin() }
+  if ui.is_pressed(:char('b')) { game.retrace() }
   if ui.is_pressed(:char('n')) { game.change_level(1) }
   if ui.is_pressed(:char('p')) { game.change_level(-1) }
 }

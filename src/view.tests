@@ -1,5 +1,4 @@
 // A Session runs the view with no terminal.
-import ./causes { Spot }
 
 const up = "\x1b[A"
 const down = "\x1b[B"
@@ -75,6 +74,52 @@ test "n and p go around the levels" {
   expect player.screen().contains("Level 5 of 5: Miles Back")
   player.press("nn")
   expect player.screen().contains("Level 2 of 5: Three Radios")
+}
+
+test "t follows the braking one driver at a time, and b goes back" {
+  var player = Player.new()
+  player.press("t")
+  expect player.game.cursor == Spot { driver: 23, second: 106 }
+  expect player.screen()
+    .contains("Slowed from 55 mph to a stop, because #23 Luis had slowed ahead.")
+  player.press("tt")
+  expect player.game.cursor == Spot { driver: 21, second: 102 } and player.screen().contains("◆")
+  player.press("b")
+  expect player.game.cursor == Spot { driver: 22, second: 104 }
+  player.press("{home}b")
+  expect player.game.cursor == Spot { driver: 22, second: 104 }
+}
+
+test "the bump is hidden until the trail reaches it" {
+  var player = Player.new()
+  player.press("t".repeat(22))
+  expect not player.screen().contains("bump") and player.screen().contains("[ ] cause found")
+  player.press("tt")
+  expect player.screen().contains("┄bump") and player.screen().contains("[x] cause found")
+  expect player.screen().contains("Found it! This stopped #24 Opal, 0.3 miles back and 1:01 later.")
+  player.press("np")
+  expect player.screen().contains("[x] cause found")
+}
+
+test "T follows the whole chain" {
+  var player = Player.new()
+  player.press("T")
+  player.wait(100)
+  expect player.game.cursor == Spot { driver: 1, second: 45 } and player.game.motion == :paused
+}
+
+test "a wave that stopped nobody isn't the cause" {
+  var player = Player.new(2)
+  player.press(up.repeat(26) + "t".repeat(10))
+  expect player.game.state().cause == :bump and not player.game.progress().has_found_cause
+  expect player.screen().contains("nobody on your trail stopped")
+}
+
+test "a driver who hasn't braked has nothing to trace" {
+  var player = Player.new()
+  player.press("{home}tTb")
+  expect player.game.cursor == Spot { driver: 23, second: 0 } and player.game.trail is none
+  expect player.screen().contains("nothing to trace")
 }
 
 test "a screen of any size can be drawn" (columns: u8, rows: u8, is_close_up: Bool) {
