@@ -41,6 +41,11 @@ pub fn Game.state(self) -> State { causes.state_at(@run(), @cursor) }
 
 pub fn Game.progress(self) -> Progress { @progress_by_level[@level_index] }
 
+// Where the bump is, once a trail has led to it.
+pub fn Game.known_bump(self) -> Int? {
+  if @progress().has_seen_bump { @level().road.bump } else { none }
+}
+
 // The levels form a ring, so the first comes after the last.
 pub fn Game.change_level(edit self, by: Int) {
   next = Game.new((@level_index + by).floor_mod(levels.all.size))

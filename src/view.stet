@@ -6,6 +6,7 @@ import ./chart { Chart, Landmark, Window }
 import ./game { Dialog, Game }
 import ./levels
 import ./palette { Pace }
+import ./roadside
 import ./words
 
 const frame_time = 40ms
@@ -27,6 +28,10 @@ const key_style = Style { color: :cyan, bold: true }
 pub fn show(edit game: Game) {
   show_heading(game)
   ui.canvas((edit frame) => chart.draw(edit frame, chart_of(game, frame.columns, frame.rows)))
+  ui.canvas(height: :fixed(roadside.rows), (edit frame) => {
+    roadside.draw(edit frame, game.run(), game.cursor, game.known_bump())
+  })
+
   ui.label(words.status(game), style: bold)
   ui.label(" {words.story(game)}")
   ui.label(" {words.coaching(game)}", style: Style { color: :yellow })
@@ -78,9 +83,7 @@ fn chart_of(game: Game, columns: Size, rows: Size) -> Chart {
   var landmarks: List<Landmark> = [
     Landmark { name: "summit", position: game.level().target.summit },
   ]
-  if game.progress().has_seen_bump {
-    landmarks.push(Landmark { name: "bump", position: game.level().road.bump })
-  }
+  if game.known_bump() is some(position) { landmarks.push(Landmark { name: "bump", position }) }
 
   trail: List<Spot> = if game.trail is some(found) { found.followed() } else { [] }
   window = if game.is_close_up { close_up(game, columns, rows) } else { whole_climb(game.level()) }
