@@ -1,10 +1,11 @@
 // The state of the game, and what the player can do to it. It knows nothing of the screen.
 import ./causes { Spot }
-import ./driving { State }
+import ./driving { Speed, State, mph }
 import ./levels { Level }
-import ./traffic { Run }
+import ./target { Verdict }
+import ./traffic { Advice, Run }
 
-pub type Motion = paused | playing | tracing
+pub type Motion = paused | playing | tracing | replaying
 pub type Dialog = briefing
 
 // A chain of braking, of which the player has followed the links up to `at`.
@@ -14,11 +15,23 @@ pub fn Trail.followed(self) -> [Spot] { @links[..@at + 1] }
 pub fn Trail.is_at_origin(self) -> Bool { @at == @links.size - 1 }
 
 // What the player has achieved in one level.
-pub data Progress { has_seen_bump: Bool = false, has_found_cause: Bool = false }
+pub data Progress {
+  has_seen_bump: Bool = false,
+  has_found_cause: Bool = false,
+  has_won: Bool = false,
+}
+
+// A call that's being made up. Its driver and its start are wherever the cursor is.
+pub data Draft { speed: Speed = 40 * mph, seconds: Size = 20 }
+
+// A replay takes about this many ticks, however long the level is.
+const replay_ticks = 200
 
 pub type Game {
   pub readonly level_index: Size,
   original: Frozen<Run>,
+  replay: Frozen<Run>? = none,
+  pub readonly draft: Draft? = none,
   pub readonly cursor: Spot,
   pub readonly motion: Motion = :paused,
   pub readonly trail: Trail? = none,
@@ -34,12 +47,18 @@ pub fn Game.new(level_index: Size = 0) -> Game {
 
 pub fn Game.level(self) -> read Level { levels.all[@level_index] }
 
-// The run that's on the chart.
-pub fn Game.run(self) -> read Run { @original.value }
+// The run that's on the chart. A new call replaces the last one, so it's drafted on the original.
+pub fn Game.run(self) -> read Run {
+  if @draft is none and @replay is some(replay) { replay.value } else { @original.value }
+}
+
+pub fn Game.verdict(self) -> Verdict { target.judge(@run(), @level().target) }
 
 pub fn Game.state(self) -> State { causes.state_at(@run(), @cursor) }
 
 pub fn Game.progress(self) -> Progress { @progress_by_level[@level_index] }
+
+pub fn Game.has_won_every_level(self) -> Bool { @progress_by_level.all(level => level.has_won) }
 
 // Where the bump is, once a trail has led to it.
 pub fn Game.known_bump(self) -> Int? {
@@ -57,10 +76,19 @@ pub fn Game.move_time(edit self, seconds: Int) {
   @cursor.second = (@cursor.second + seconds).clamp(0, @run().road.seconds)
 }
 
-// A negative number of places is toward the front.
+// A negative number of places is toward the front. While drafting, only drivers with radios count.
 pub fn Game.move_driver(edit self, places: Int) {
   if @motion == :tracing { @motion = :paused }
-  @cursor.driver = (@cursor.driver + places).clamp(0, @run().tracks.size - 1)
+  vehicles = @level().road.vehicles
+  var driver: Int = @cursor.driver + places.sign(), left = places.abs()
+  while left > 0 and 0 <= driver < vehicles.size {
+    if @draft is none or vehicles[driver].has_radio {
+      @cursor.driver = driver
+      left -= 1
+    }
+
+    driver += places.sign()
+  }
 }
 
 // Playing from the end starts again from the beginning.
@@ -123,12 +151,79 @@ fn Game.go_to_link(edit self, at: Size) {
   if @standstill_on_trail() is not none { @progress_by_level[@level_index].has_found_cause = true }
 }
 
+// Begins a call at the cursor, or reopens the last one so that it can be changed.
+pub fn Game.open_radio(edit self) {
+  @motion = :paused
+  call = @run().advice else {
+    @draft = Draft {}
+    return
+  }
+
+  @draft = Draft { speed: call.speed, seconds: call.seconds }
+  @cursor = Spot { driver: call.driver, second: call.start }
+  @trail = none
+}
+
+pub fn Game.close_radio(edit self) { @draft = none }
+
+pub fn Game.adjust_draft(edit self, speed_steps: Int = 0, seconds_steps: Int = 0) {
+  edit draft = @draft else return
+  speed = draft.speed + speed_steps * levels.speed_step
+  seconds = draft.seconds + seconds_steps * levels.seconds_step
+  draft.speed = speed.clamp(levels.slowest_call, levels.fastest_call)
+  draft.seconds = seconds.clamp(levels.shortest_call, levels.longest_call)
+}
+
+pub fn Game.drafted_advice(self) -> Advice? {
+  draft = try @draft
+  Advice {
+    driver: @cursor.driver,
+    start: @cursor.second,
+    speed: draft.speed,
+    seconds: draft.seconds,
+  }
+}
+
+pub fn Game.refusal(self) -> levels.Refusal? { @level().refusal(@cursor.driver, @cursor.second) }
+
+// Starts the replay, unless the driver can't be reached.
+pub fn Game.send_call(edit self) {
+  advice = @drafted_advice() else return
+  if @refusal() is not none { return }
+
+  @replay = Frozen.of(Run.new(@original.road, advice))
+  (@draft, @trail, @motion) = (none, none, :replaying)
+  @cursor.second = 0
+}
+
+// Skips what's left of the replay, and puts the cursor where its outcome was decided.
+pub fn Game.finish_replay(edit self) {
+  @motion = :paused
+  verdict = @verdict()
+  if verdict == :dissolved { @progress_by_level[@level_index].has_won = true }
+
+  run = @run()
+  @cursor = if verdict == :too_slow {
+    target.slowest_spot(run)
+  } else {
+    finish = target.finish_time(run, @level().target.summit)
+    Spot { driver: run.tracks.size - 1, second: finish else run.road.seconds }
+  }
+}
+
+// Goes back to the original run.
+pub fn Game.withdraw_call(edit self) {
+  if @replay is none { return }
+  (@replay, @trail, @motion) = (none, none, :paused)
+}
+
 // Moves on by one frame of whatever is in motion.
 pub fn Game.tick(edit self) {
   match @motion {
     :paused => {}
     :playing => @play_one_second()
     :tracing => @follow_to_origin()
+    :replaying => @advance_replay()
   }
 }
 
@@ -136,4 +231,10 @@ fn Game.play_one_second(edit self) {
   end = @run().road.seconds
   @cursor.second = min(@cursor.second + 1, end)
   if @cursor.second == end { @motion = :paused }
+}
+
+fn Game.advance_replay(edit self) {
+  end = @run().road.seconds
+  @cursor.second = min(@cursor.second + end.ceil_div(replay_ticks), end)
+  if @cursor.second == end { @finish_replay() }
 }

@@ -35,18 +35,32 @@ pub fn show(edit game: Game) {
   ui.label(words.status(game), style: bold)
   ui.label(" {words.story(game)}")
   ui.label(" {words.coaching(game)}", style: Style { color: :yellow })
-  show_keys([
-    ("←→", "time"),
-    ("↑↓", "driver"),
-    ("t", "trace"),
-    ("space", "play"),
-    ("z", "zoom"),
-    ("q", "quit"),
-  ])
+
+  if game.draft is not none {
+    show_keys([
+      ("←→", "when"),
+      ("↑↓", "who"),
+      ("- +", "speed"),
+      ("< >", "how long"),
+      ("enter", "send"),
+      ("esc", "cancel"),
+    ])
+  } else if game.motion == :replaying {
+    show_keys([("enter", "skip to the result"), ("z", "zoom"), ("q", "quit")])
+  } else {
+    show_keys([
+      ("←→", "time"),
+      ("↑↓", "driver"),
+      ("t", "trace"),
+      ("r", "radio"),
+      ("space", "play"),
+      ("z", "zoom"),
+      ("q", "quit"),
+    ])
+  }
 
   if game.dialog is some(dialog) { return show_dialog(edit game, dialog) }
-  handle_moves(edit game)
-  handle_commands(edit game)
+  handle_keys(edit game)
   if game.motion != :paused and ui.every("motion", tick_time(game)) { game.tick() }
 }
 
@@ -66,9 +80,19 @@ fn show_heading(game: Game) {
     )
     ui.spacer()
     show_mark("cause found", game.progress().has_found_cause)
+    show_mark("jam dissolved", game.progress().has_won)
   })
 
   ui.label(" Target: {words.target_line(game.level().target)}")
+  color: tui.Color = if game.motion == :replaying {
+    :cyan
+  } else if game.verdict() == :dissolved {
+    :green
+  } else {
+    :red
+  }
+
+  ui.label(" {words.outcome(game)}", style: Style { color })
 }
 
 fn show_mark(name: Str, is_earned: Bool) {
@@ -118,6 +142,18 @@ fn show_keys(keys: [(Str, Str)]) {
   ui.styled_text(runs, wraps: false)
 }
 
+fn handle_keys(edit game: Game) {
+  if ui.is_pressed(:char('z')) { game.is_close_up = not game.is_close_up }
+  if ui.is_pressed(:char('q')) { ui.quit() }
+  if game.motion == :replaying {
+    if ui.is_pressed(:enter) or ui.is_pressed(:char(' ')) { game.finish_replay() }
+    return
+  }
+
+  handle_moves(edit game)
+  if game.draft is none { handle_commands(edit game) } else { handle_radio(edit game) }
+}
+
 fn handle_moves(edit game: Game) {
   if ui.is_pressed(:left) { game.move_time(-1) }
   if ui.is_pressed(:right) { game.move_time(1) }
@@ -129,8 +165,15 @@ fn handle_moves(edit game: Game) {
   if ui.is_pressed(:down) { game.move_driver(1) }
   if ui.is_pressed(:page_up) { game.move_driver(-long_jump) }
   if ui.is_pressed(:page_down) { game.move_driver(long_jump) }
-  if ui.is_pressed(:char('z')) { game.is_close_up = not game.is_close_up }
-  if ui.is_pressed(:char('q')) { ui.quit() }
+}
+
+fn handle_radio(edit game: Game) {
+  if ui.is_pressed(:char('-')) { game.adjust_draft(speed_steps: -1) }
+  if ui.is_pressed(:char('+')) or ui.is_pressed(:char('=')) { game.adjust_draft(speed_steps: 1) }
+  if ui.is_pressed(:char('<')) or ui.is_pressed(:char(',')) { game.adjust_draft(seconds_steps: -1) }
+  if ui.is_pressed(:char('>')) or ui.is_pressed(:char('.')) { game.adjust_draft(seconds_steps: 1) }
+  if ui.is_pressed(:enter) { game.send_call() }
+  if ui.is_pressed(:escape) { game.close_radio() }
 }
 
 fn handle_commands(edit game: Game) {
@@ -138,6 +181,8 @@ fn handle_commands(edit game: Game) {
   if ui.is_pressed(:char('t')) { game.follow_cause() }
   if ui.is_pressed(:char('T')) { game.follow_to_origin() }
   if ui.is_pressed(:char('b')) { game.retrace() }
+  if ui.is_pressed(:char('r')) { game.open_radio() }
+  if ui.is_pressed(:char('x')) { game.withdraw_call() }
   if ui.is_pressed(:char('n')) { game.change_level(1) }
   if ui.is_pressed(:char('p')) { game.change_level(-1) }
 }

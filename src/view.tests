@@ -1,4 +1,5 @@
 // A Session runs the view with no terminal.
+import ./traffic { Advice }
 
 const up = "\x1b[A"
 const down = "\x1b[B"
@@ -6,6 +7,7 @@ const right = "\x1b[C"
 const left = "\x1b[D"
 const home = "\x1b[H"
 const end = "\x1b[F"
+const escape = "\x1b"
 
 type Player { game: Game, session: ui.Session }
 
@@ -31,6 +33,17 @@ fn Player.wait(edit self, frames: Int) {
     @session.advance(frame_time)
     _ = @screen()
   }
+}
+
+// Makes this call with the keys alone, whatever the last one was.
+fn Player.call(edit self, call: Advice) {
+  @press("r{home}{right.repeat(call.start)}")
+  while @game.cursor.driver > call.driver { @press(up) }
+  while @game.cursor.driver < call.driver { @press(down) }
+  @press("-".repeat(10) + "+".repeat((call.speed - levels.slowest_call) / levels.speed_step))
+  @press("<".repeat(25) + ">".repeat((call.seconds - levels.shortest_call) / levels.seconds_step))
+  expect @game.drafted_advice() == call
+  @press("\r")
 }
 
 test "a level opens with its briefing, on a truck that's standing still" {
@@ -96,7 +109,7 @@ test "the bump is hidden until the trail reaches it" {
   expect not player.screen().contains("bump") and player.screen().contains("[ ] cause found")
   player.press("tt")
   expect player.screen().contains("┄bump") and player.screen().contains("[x] cause found")
-  expect player.screen().contains("Found it! This stopped #24 Opal, 0.3 miles back and 1:01 later.")
+  expect player.screen().contains("Found it! This stopped #24 Opal, 0.3 miles back, 1:01 later.")
   player.press("np")
   expect player.screen().contains("[x] cause found")
 }
@@ -120,6 +133,69 @@ test "a driver who hasn't braked has nothing to trace" {
   player.press("{home}tTb")
   expect player.game.cursor == Spot { driver: 23, second: 0 } and player.game.trail is none
   expect player.screen().contains("nothing to trace")
+}
+
+test "every level can be won from the keyboard" {
+  set_time_limit(120s)
+  var player = Player.new()
+  for level in levels.all {
+    expect player.screen().contains("[ ] jam dissolved") and not player.game.has_won_every_level()
+    player.call(level.solution)
+    player.press("\r")
+    expect player.screen().contains("[x] jam dissolved")
+    expect player.screen().contains("Everyone keeps rolling")
+    player.press("n\r")
+  }
+
+  expect player.game.has_won_every_level()
+}
+
+test "a replay plays from the start, and only then gives its result" {
+  var player = Player.new()
+  player.call(levels.all[0].solution)
+  player.wait(10)
+  expect player.game.cursor == Spot { driver: 3, second: 20 } and not player.game.progress().has_won
+  expect player.screen().contains("\"#4 Dolly, at 0:10 ease off to 40 mph for 45 seconds.\"")
+  player.wait(115)
+  expect player.screen().contains("Replay: slowest 27 mph, all over the summit by 2:28")
+  expect player.game.progress().has_won
+}
+
+test "a call that fails shows where, and can be changed or withdrawn" {
+  var player = Player.new()
+  late = Advice { ..levels.all[0].solution, start: 60 }
+  player.call(late)
+  player.press("\r")
+  expect player.game.state().speed == 0 and player.screen().contains("Someone got too slow")
+  expect not player.game.progress().has_won
+
+  player.press("r")
+  expect player.game.drafted_advice() == late and player.game.run().advice is none
+  player.press(escape)
+  expect player.game.run().advice == late
+  player.press("x")
+  expect player.screen().contains("No call: 11 brought to a stop, all over the summit by 3:47")
+}
+
+test "making everyone crawl doesn't win" {
+  var player = Player.new()
+  player.call(Advice { driver: 2, start: 0, speed: 100, seconds: 120 })
+  player.press("\r")
+  expect not player.game.progress().has_won
+}
+
+test "a driver with no radio can't be called, and the arrows skip such drivers" {
+  var player = Player.new(1)
+  player.press("r\r")
+  expect player.screen().contains("This driver has no radio") and player.game.draft is not none
+  player.press(up.repeat(5))
+  expect player.game.cursor.driver == 10
+}
+
+test "nobody can be called while the radio is out of range" {
+  var player = Player.new(3)
+  player.call(Advice { ..levels.all[3].solution, start: 29 })
+  expect player.screen().contains("out of range until 0:30") and player.game.draft is not none
 }
 
 test "a screen of any size can be drawn" (columns: u8, rows: u8, is_close_up: Bool) {

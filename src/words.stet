@@ -3,6 +3,7 @@ import ./causes
 import ./driving { Cause }
 import ./game { Game }
 import ./target { Target }
+import ./traffic { Advice }
 import ./units
 
 const names: List<Text> = "Walt Marge Otis Dolly Ravi June Hank Inez Boone Mei Earl Tess Omar Pearl Gus Nadia Cal Rosa Duke Wren Amos Faye Luis Opal Ike Greta Sam Vera Kofi Bea Ned".words()
@@ -13,6 +14,25 @@ pub fn driver_name(driver: Size) -> Text { "#{driver + 1} {names[driver % names.
 
 pub fn target_line(goal: Target) -> Text {
   "nobody under {units.speed(goal.lowest_speed)}, all over the summit by {units.clock(goal.deadline)}"
+}
+
+// How the run that's on the chart turned out.
+pub fn outcome(game: Game) -> Text {
+  if game.motion == :replaying { return "Replay: on its way…" }
+  run = game.run()
+  stopped = target.stopped_count(run)
+  lowest = causes.state_at(run, target.slowest_spot(run)).speed
+  worst = if stopped > 0 { "{stopped} brought to a stop" } else { "slowest {units.speed(lowest)}" }
+  finish = match target.finish_time(run, game.level().target.summit) {
+    some(second) => "all over the summit by {units.clock(second)}"
+    none => "still on the climb at {units.clock(run.road.seconds)}"
+  }
+
+  "{if run.advice is none { "No call" } else { "Replay" }}: {worst}, {finish}"
+}
+
+fn radio_call(call: Advice) -> Text {
+  "\"{driver_name(call.driver)}, at {units.clock(call.start)} ease off to {units.speed(call.speed)} for {call.seconds} seconds.\""
 }
 
 // The driver at the cursor.
@@ -30,6 +50,8 @@ pub fn status(game: Game) -> Text {
 
 // What the driver at the cursor is doing, and why.
 pub fn story(game: Game) -> Text {
+  if game.drafted_advice() is some(call) { return "Radio: {radio_call(call)}" }
+
   state = game.state()
   if state.cause is some(cause) { return "{braking(game)}, {reason(game, cause)}." }
   if state.speed == 0 {
@@ -61,12 +83,19 @@ fn reason(game: Game, cause: Cause) -> Text {
 
 // What the player might do next.
 pub fn coaching(game: Game) -> Text {
+  if game.draft is not none { return radio_coaching(game) }
+  if game.motion == :replaying and game.run().advice is some(call) { return radio_call(call) }
   if game.trail_at_cursor() is some(trail) {
     if not trail.is_at_origin() {
       return "Link {trail.at + 1}. Press t to see why that driver slowed, or T to follow it all."
     }
 
     return at_origin(game)
+  }
+
+  if game.run().advice is not none { return verdict_coaching(game) }
+  if game.progress().has_found_cause {
+    return "Press r to radio a driver. One who eases off early leaves room for the wave."
   }
 
   if causes.chain_from(game.run(), game.cursor).is_empty() {
@@ -76,11 +105,38 @@ pub fn coaching(game: Game) -> Text {
   "Press t to rewind to this driver's last braking, and find out why."
 }
 
+fn radio_coaching(game: Game) -> Text {
+  match game.refusal() {
+    some(:no_radio) => "This driver has no radio. Up and down find the ones who do."
+    some(:out_of_range) =>
+      "Your radio is out of range until {units.clock(game.level().radio_from)}."
+    none => "Pick who and when with the arrows, so that the driver never has to brake hard."
+  }
+}
+
+fn verdict_coaching(game: Game) -> Text {
+  match game.verdict() {
+    :dissolved if game.has_won_every_level() =>
+      "Everyone keeps rolling, on every climb. That's a big ten-four!"
+    :dissolved => "Everyone keeps rolling! Press n for the next level."
+    :too_slow => "Someone got too slow. Press t to trace why, or r to change your call."
+    :too_late => "Everyone kept rolling, but too slowly. Press r, and ask for less."
+  }
+}
+
 fn at_origin(game: Game) -> Text {
+  if game.state().cause == :advice {
+    return "This wave began with your own call. Press r to change it."
+  }
+
+  if game.run().advice is not none {
+    return "This wave began at the bump, in spite of your call. Press r to change it."
+  }
+
   stop = game.standstill_on_trail()
     else return "This wave began here, but nobody on your trail stopped. Trace a standstill."
 
   distance = game.state().position - causes.state_at(game.run(), stop).position
   time = units.clock(stop.second - game.cursor.second)
-  "Found it! This stopped {driver_name(stop.driver)}, {units.miles(distance)} miles back and {time} later."
+  "Found it! This stopped {driver_name(stop.driver)}, {units.miles(distance)} miles back, {time} later. Now press r."
 }
