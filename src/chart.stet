@@ -14,12 +14,18 @@ pub data Window { first_second: Size, seconds: Size, bottom: Int, height: Size }
 // A place on the road, which is drawn as a dotted line.
 pub data Landmark { name: Text, position: Int }
 
+// How the part of the run after the cursor is drawn.
+pub type Future = bright | dim | hidden
+
 pub data Chart {
   run: read Run,
   window: Window,
   cursor: Spot,
   landmarks: List<Landmark> = [],
   trail: List<Spot> = [],
+  // A line that the chosen driver might take, from the cursor on.
+  plan: List<State> = [],
+  future: Future = :dim,
 }
 
 // The mileposts are to the left of the plot, and the times are below it.
@@ -66,7 +72,7 @@ fn Scale.each_dot(self, track: [State], start: Size, visit: fn(Size, Size, Speed
 }
 
 // `slowest` counts every vehicle that passes through the cell, even if its line isn't drawn.
-data Cell { dots: u8 = 0, chosen_dots: u8 = 0, slowest: Speed? = none }
+data Cell { dots: u8 = 0, chosen_dots: u8 = 0, plan_dots: u8 = 0, slowest: Speed? = none }
 
 fn dot_bit(x: Size, y: Size) -> u8 { dot_bits[x % dots_across][y % dots_down] }
 
@@ -89,6 +95,10 @@ fn plot(chart: Chart, scale: Scale) -> List<List<Cell>> {
       if driver == chart.cursor.driver { cell.chosen_dots |= dot_bit(x, y) }
     })
   }
+
+  scale.each_dot(chart.plan, chart.cursor.second, (x, y, _) => {
+    cells[y / dots_down][x / dots_across].plan_dots |= dot_bit(x, y)
+  })
 
   cells
 }
@@ -169,29 +179,25 @@ fn draw_lines(edit frame: Frame, scale: Scale, chart: Chart) {
   present = scale.column(chart.cursor.second)
   for row, cells in plot(chart, scale) {
     for column, cell in cells {
-      pace = palette.pace_of(cell.slowest else continue)
-      if cell.chosen_dots != 0 {
-        background: tui.Color = if pace == :stopped {
-          :numbered(pace.bright)
-        } else {
-          palette.ground
-        }
-
-        scale.put(edit frame, column, row, braille(cell.chosen_dots), Style {
-          ..palette.chosen,
-          background,
-        })
-      } else if cell.dots != 0 or pace == :stopped {
-        scale.put(
-          edit frame,
-          column,
-          row,
-          braille(cell.dots),
-          pace.style(is_future: column > present),
-        )
-      }
+      is_future = column > present
+      if is_future and chart.future == :hidden { break }
+      (dots, style) = cell.look(is_dim: is_future and chart.future == :dim) else continue
+      scale.put(edit frame, column, row, braille(dots), style)
     }
   }
+}
+
+// A cell has just one color, so it shows only the most important line that passes through it.
+fn Cell.look(self, is_dim: Bool) -> (u8, Style)? {
+  if @plan_dots != 0 { return (@plan_dots, palette.radio) }
+  pace = palette.pace_of(try @slowest)
+  style = pace.style(is_dim)
+  if @chosen_dots != 0 {
+    background = if pace == :stopped { style.color } else { palette.ground }
+    return (@chosen_dots, Style { ..palette.chosen, background })
+  }
+
+  if @dots != 0 or pace == :stopped { (@dots, style) } else { none }
 }
 
 fn draw_trail(edit frame: Frame, scale: Scale, chart: Chart) {

@@ -1,5 +1,5 @@
 import ./levels
-import ./traffic { Road, Vehicle }
+import ./traffic { Advice, Road, Vehicle }
 
 fn first_run() -> Run { Run.new(levels.all[0].road, none) }
 
@@ -37,7 +37,30 @@ test "a standstill is a solid block, and the lines after the cursor are dim" {
     .runs()
     .flat_map(row => row.map(part => part.style))
   expect styles.has(palette.Pace.stopped.style()) and palette.Pace.stopped.style().reverse
-  expect styles.has(palette.Pace.cruising.style(is_future: true))
+  expect styles.has(palette.Pace.cruising.style(is_dim: true))
+}
+
+test "a replay doesn't give away its future" {
+  run = first_run()
+  chart = Chart {
+    run,
+    window: whole_climb,
+    cursor: Spot { driver: 3, second: 30 },
+    future: :hidden,
+  }
+
+  expect drawn(chart).text().lines()[..15].all(line => line.char_count() <= gutter + 9)
+}
+
+test "a plan is drawn from the cursor, in the radio's color" {
+  run = first_run()
+  plan = run.plan(Advice { driver: 3, start: 10, speed: 400, seconds: 45 })
+  chart = Chart { run, window: whole_climb, cursor: Spot { driver: 3, second: 10 } }
+  expect not drawn(chart).runs().any(row => row.any(part => part.style == palette.radio))
+  expect drawn(Chart { ..chart, plan })
+      .runs()
+      .count(row => row.any(part => part.style == palette.radio))
+    >= 5
 }
 
 test "a driver who is off the chart is an arrow at its edge" {

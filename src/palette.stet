@@ -25,7 +25,7 @@ pub fn pace_of(speed: Speed) -> Pace {
 }
 
 // A standstill is a solid block, so that it shows without color too.
-pub fn Pace.style(self, is_future: Bool = false) -> Style {
-  color = if is_future { @dim } else { @bright }
+pub fn Pace.style(self, is_dim: Bool = false) -> Style {
+  color = if is_dim { @dim } else { @bright }
   Style { color: :numbered(color), background: ground, reverse: self == :stopped }
 }

@@ -172,6 +172,16 @@ pub fn Run.new(road: Road, advice: Advice?) -> Run uses nothing {
   Run { road, advice, tracks }
 }
 
+// What the driver would do while following this advice, if the road ahead were open. It begins with
+// their state at the advice's start.
+pub fn Run.plan(self, advice: Advice) -> Track {
+  kind = @road.vehicles[advice.driver].kind
+  scene = Scene { bump: @road.bump, advised_speed: advice.speed }
+  var track: Track = [@tracks[advice.driver][advice.start]]
+  for second in 0..advice.seconds { track.push(driving.step(kind, track[second], scene)) }
+  track
+}
+
 // Advice can't reach a driver who is ahead of the one who gets it, or anyone before it starts.
 spec fn is_out_of_reach(advice: Advice?, driver: Int, second: Int) -> Bool {
   if advice is some(call) { driver < call.driver or second <= call.start } else { true }

@@ -49,3 +49,13 @@ test "a call takes effect a second later, and spreads back by one driver a secon
     expect replay.tracks[driver][..reached] == original.tracks[driver][..reached]
   }
 }
+
+test "a plan is what the driver really does, unless the vehicle ahead gets in the way" {
+  road = trucks_behind(:eggs)
+  enough = Advice { driver: 3, start: 5, speed: 40 * mph, seconds: 60 }
+  original = Run.new(road, none)
+  expect original.plan(enough) == Run.new(road, enough).tracks[3][5..66]
+
+  too_little = Advice { ..enough, speed: 50 * mph }
+  expect original.plan(too_little) != Run.new(road, too_little).tracks[3][5..66]
+}

@@ -110,8 +110,22 @@ fn chart_of(game: Game, columns: Size, rows: Size) -> Chart {
   if game.known_bump() is some(position) { landmarks.push(Landmark { name: "bump", position }) }
 
   trail: List<Spot> = if game.trail is some(found) { found.followed() } else { [] }
+  plan = if game.drafted_advice() is some(advice) { game.run().plan(advice) } else { [] }
   window = if game.is_close_up { close_up(game, columns, rows) } else { whole_climb(game.level()) }
-  Chart { run: game.run(), window, cursor: game.cursor, landmarks, trail }
+  Chart {
+    run: game.run(),
+    window,
+    cursor: game.cursor,
+    landmarks,
+    trail,
+    plan,
+    future: future_of(game),
+  }
+}
+
+// A call is aimed at what's coming, and a replay keeps its ending to itself.
+fn future_of(game: Game) -> chart.Future {
+  if game.draft is not none { :bright } else if game.motion == :replaying { :hidden } else { :dim }
 }
 
 fn whole_climb(level: levels.Level) -> Window {

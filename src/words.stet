@@ -110,7 +110,7 @@ fn radio_coaching(game: Game) -> Text {
     some(:no_radio) => "This driver has no radio. Up and down find the ones who do."
     some(:out_of_range) =>
       "Your radio is out of range until {units.clock(game.level().radio_from)}."
-    none => "Pick who and when with the arrows, so that the driver never has to brake hard."
+    none => "The blue line is your plan. Start early, and hold it till the wave is gone."
   }
 }
 
