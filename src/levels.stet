@@ -34,12 +34,11 @@ pub fn Level.refusal(self, driver: Size, second: Size) -> Refusal? {
   none
 }
 
-// Where the player comes in: the last driver, halfway through their wait at a standstill.
+// Where the player comes in: the last driver, just after they've joined the standstill.
 pub fn opening_spot(original: Run) -> Spot {
   track = original.tracks.last() else panic("every level has vehicles")
   stop = track.find_where(state => state.speed == 0) else panic("every level has a standstill")
-  wait = track[stop..].find_where(state => state.speed > 0) else panic("every standstill ends")
-  Spot { driver: original.tracks.size - 1, second: stop + wait / 2 }
+  Spot { driver: original.tracks.size - 1, second: stop + 2 }
 }
 
 table kind_of(letter: Char) -> Kind? {

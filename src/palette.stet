@@ -12,10 +12,10 @@ pub const radio = Style { color: :numbered(51), background: ground, bold: true }
 
 // How well traffic is moving, with a bright color for the past and a dim one for the future.
 pub table Pace | label: Str | bright: u8 | dim: u8 {
-  cruising     | "cruising" | 77         | 22
-  slowed       | "slowed"   | 226        | 58
-  crawling     | "crawling" | 208        | 94
-  stopped      | "stopped"  | 196        | 52
+  cruising     | "cruising" | 77         | 28
+  slowed       | "slowed"   | 226        | 100
+  crawling     | "crawling" | 208        | 130
+  stopped      | "stopped"  | 196        | 88
 }
 
 pub fn pace_of(speed: Speed) -> Pace {

@@ -35,9 +35,8 @@ pub fn draw(edit frame: Frame, run: Run, cursor: Spot, bump: Int?) {
     frame.put(front + 1 - shape.char_count(), 0, shape, style)
   }
 
+  frame.put(frame.columns / 2 - 1, 1, " ↑ ", palette.chosen)
   if bump is some(position) {
-    frame.put(position.floor_div(column_length) - first_column - 1, 1, " ▲ bump ", palette.trail)
+    frame.put(position.floor_div(column_length) - first_column, 1, "▲", palette.trail)
   }
-
-  frame.put(frame.columns / 2 - 1, 1, " ↑#{cursor.driver + 1} ", palette.chosen)
 }

@@ -9,13 +9,13 @@ fn drawn(run: Run, cursor: Spot, bump: Int? = none) -> List<Text> {
 test "standing trucks are nose to tail" {
   run = Run.new(levels.all[0].road, none)
   expect drawn(run, levels.opening_spot(run))
-    == ["                  ██▙██▙ ▂▂▙██▙  ██▙ ██▙", "▔▔    ▔▔▔▔    ▔▔▔▔  ↑#24 ▔    ▔▔▔▔    ▔▔"]
+    == ["                  ██▙██▙ ▂▂▙██▙ ██▙ ██▙", "▔▔    ▔▔▔▔    ▔▔▔▔  ↑ ▔▔▔▔    ▔▔▔▔    ▔▔"]
 }
 
 test "the bump shows once it's known" {
   run = Run.new(levels.all[0].road, none)
   cursor = Spot { driver: 1, second: 39 }
   expect drawn(run, cursor, run.road.bump)
-    == ["        ██▙       ▒▒▙         ▂▂▙", "▔▔    ▔▔▔▔    ▔▔▔▔  ↑#2 ▔▔    ▔▔ ▲ bump"]
-  expect not drawn(run, cursor)[1].contains("bump")
+    == ["        ██▙       ▒▒▙         ▂▂▙", "▔▔    ▔▔▔▔    ▔▔▔▔  ↑ ▔▔▔▔    ▔▔▔▲    ▔▔"]
+  expect not drawn(run, cursor)[1].contains("▲")
 }

@@ -52,13 +52,13 @@ test "a level opens with its briefing, on a truck that's standing still" {
   player.press("\r")
   expect not player.screen().contains("the patrol reports")
   expect player.screen()
-    .contains("1:54  ·  #24 Opal, loaded truck, radio on  ·  mile 12.3  ·  0 mph")
+    .contains("1:48  ·  #24 Opal, loaded truck, radio on  ·  mile 12.3  ·  0 mph")
 }
 
 test "the arrows rewind and change driver, and stop at the ends" {
   var player = Player.new()
   player.press("{left}{left}{right}[{up}{up}{down}")
-  expect player.game.cursor == Spot { driver: 22, second: 103 }
+  expect player.game.cursor == Spot { driver: 22, second: 97 }
   player.press("{home}{left}{up.repeat(30)}")
   expect player.game.cursor == Spot { driver: 0, second: 0 }
   player.press("{end}]{down.repeat(30)}")
