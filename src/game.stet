@@ -6,7 +6,9 @@ import ./target { Verdict }
 import ./traffic { Advice, Run }
 
 pub type Motion = paused | playing | tracing | replaying
-pub type Dialog = briefing
+pub type Dialog = briefing | help | hints
+
+pub const hint_count = 3
 
 // A chain of braking, of which the player has followed the links up to `at`.
 pub data Trail { links: List<Spot>, at: Size } where at < links.size
@@ -19,6 +21,7 @@ pub data Progress {
   has_seen_bump: Bool = false,
   has_found_cause: Bool = false,
   has_won: Bool = false,
+  hints_taken: Size = 0,
 }
 
 // A call that's being made up. Its driver and its start are wherever the cursor is.
@@ -63,6 +66,17 @@ pub fn Game.has_won_every_level(self) -> Bool { @progress_by_level.all(level => 
 // Where the bump is, once a trail has led to it.
 pub fn Game.known_bump(self) -> Int? {
   if @progress().has_seen_bump { @level().road.bump } else { none }
+}
+
+pub fn Game.take_hint(edit self) {
+  edit progress = @progress_by_level[@level_index]
+  progress.hints_taken = min(progress.hints_taken + 1, hint_count)
+}
+
+// Shows the hints so far. Only the first is given without being asked for again.
+pub fn Game.open_hints(edit self) {
+  if @progress().hints_taken == 0 { @take_hint() }
+  @dialog = :hints
 }
 
 // The levels form a ring, so the first comes after the last.

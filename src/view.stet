@@ -3,7 +3,7 @@ import extra/term_ui as ui
 import extra/tui { Run, Style }
 import ./causes { Spot }
 import ./chart { Chart, Landmark, Window }
-import ./game { Dialog, Game }
+import ./game { Dialog, Game, hint_count }
 import ./levels
 import ./palette { Pace }
 import ./roadside
@@ -55,6 +55,7 @@ pub fn show(edit game: Game) {
       ("r", "radio"),
       ("space", "play"),
       ("z", "zoom"),
+      ("?", "help"),
       ("q", "quit"),
     ])
   }
@@ -164,6 +165,8 @@ fn handle_keys(edit game: Game) {
     return
   }
 
+  if ui.is_pressed(:char('?')) { game.dialog = :help }
+  if ui.is_pressed(:char('h')) { game.open_hints() }
   handle_moves(edit game)
   if game.draft is none { handle_commands(edit game) } else { handle_radio(edit game) }
 }
@@ -204,29 +207,66 @@ fn handle_commands(edit game: Game) {
 fn show_dialog(edit game: Game, dialog: Dialog) {
   title = match dialog {
     :briefing => game.level().title
+    :help => "Keys"
+    :hints => "Hints"
   }
 
   ui.dialog(dialog.name, title, width: :fixed(68), gap: 1, () => {
     match dialog {
-      :briefing => show_briefing(game)
+      :briefing => show_briefing(edit game)
+      :help => show_help()
+      :hints => show_hints(edit game)
     }
 
     if ui.is_pressed(:enter) or ui.is_pressed(:escape) or ui.is_pressed(:char(' ')) {
       game.dialog = none
     }
 
-    if ui.is_pressed(:char('n')) { game.change_level(1) }
-    if ui.is_pressed(:char('p')) { game.change_level(-1) }
     if ui.is_pressed(:char('q')) { ui.quit() }
-    show_keys([("enter", "go on"), ("n p", "next or previous level"), ("q", "quit")])
   })
 }
 
-fn show_briefing(game: Game) {
+fn show_briefing(edit game: Game) {
   ui.text(game.level().briefing)
   ui.text(
     "Each line on the chart is a vehicle climbing the hill as time passes. Where a line goes flat, it's standing still."
   )
   ui.styled_text(Pace.all.map(pace => Run { text: " ⡠⠊ {pace.label} ", style: pace.style() }))
   ui.styled_text([Run { text: "Target: {words.target_line(game.level().target)}.", style: bold }])
+  show_keys([("enter", "go on"), ("n p", "next or previous level"), ("q", "quit")])
+  if ui.is_pressed(:char('n')) { game.change_level(1) }
+  if ui.is_pressed(:char('p')) { game.change_level(-1) }
+}
+
+const all_keys: [(Str, Str); 12] = [
+  ("← →  [ ]", "rewind or go forward by one second, or by ten"),
+  ("home end", "go to the start or the end"),
+  ("↑ ↓", "pick the driver ahead or behind"),
+  ("pgup pgdn", "the same, ten drivers at a time"),
+  ("space", "play or pause"),
+  ("z", "switch between the whole climb and a close-up"),
+  ("t  T", "trace braking to its cause: one link, or all of them"),
+  ("b", "go back along the trail"),
+  ("r", "radio a driver, or change your call"),
+  ("x", "withdraw your call, and see the original jam"),
+  ("h", "get a hint"),
+  ("n  p", "go to the next or the previous level"),
+]
+
+fn show_help() {
+  ui.column(
+    () => for (keys, action) in all_keys {
+      ui.styled_text([Run { text: keys.pad_end(11), style: key_style }, Run { text: action }])
+    }
+  )
+  show_keys([("enter", "go on"), ("q", "quit")])
+}
+
+fn show_hints(edit game: Game) {
+  taken = game.progress().hints_taken
+  for hint in words.hints(game.level().solution)[..taken] { ui.text(hint) }
+  if taken == hint_count { return show_keys([("enter", "go on")]) }
+
+  show_keys([("enter", "go on"), ("h", "another hint")])
+  if ui.is_pressed(:char('h')) { game.take_hint() }
 }

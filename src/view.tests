@@ -198,6 +198,22 @@ test "nobody can be called while the radio is out of range" {
   expect player.screen().contains("out of range until 0:30") and player.game.draft is not none
 }
 
+test "hints give away a winning call a piece at a time" {
+  var player = Player.new()
+  player.press("h\rh")
+  expect player.screen().contains("Try #4 Dolly") and not player.screen().contains("at 0:10")
+  player.press("hhh")
+  expect player.screen().contains("at 0:10") and player.screen().contains("40 mph, for 45 seconds")
+}
+
+test "? lists the keys" {
+  var player = Player.new()
+  player.press("?")
+  expect player.screen().contains("↑ ↓        pick the driver ahead or behind")
+  player.press(escape)
+  expect player.game.dialog is none
+}
+
 test "a screen of any size can be drawn" (columns: u8, rows: u8, is_close_up: Bool) {
   var player = Player.new()
   player.session.resize((Int(columns), Int(rows) % 60))

@@ -1,7 +1,7 @@
 // What the game says to the player.
 import ./causes
 import ./driving { Cause }
-import ./game { Game }
+import ./game { Game, hint_count }
 import ./target { Target }
 import ./traffic { Advice }
 import ./units
@@ -33,6 +33,15 @@ pub fn outcome(game: Game) -> Text {
 
 fn radio_call(call: Advice) -> Text {
   "\"{driver_name(call.driver)}, at {units.clock(call.start)} ease off to {units.speed(call.speed)} for {call.seconds} seconds.\""
+}
+
+// Each gives away more of a call that wins.
+pub fn hints(call: Advice) -> [Text; hint_count] {
+  [
+    "Try {driver_name(call.driver)}, who is a little way behind the driver who began it.",
+    "Make the call at {units.clock(call.start)}, well before the wave arrives.",
+    "Ask for {units.speed(call.speed)}, for {call.seconds} seconds.",
+  ]
 }
 
 // The driver at the cursor.
