@@ -42,6 +42,9 @@ pub type Game {
   pub is_close_up: Bool = false,
   pub dialog: Dialog? = :briefing,
 }
+  // The original has no call in it, and a replay is of the very same road.
+  claim @original.advice is none
+  claim if @replay is some(replay) { replay.road == @original.road and replay.advice is not none }
 
 pub fn Game.new(level_index: Size = 0) -> Game {
   original = Run.new(levels.all[level_index].road, none)

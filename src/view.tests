@@ -220,3 +220,66 @@ test "a screen of any size can be drawn" (columns: u8, rows: u8, is_close_up: Bo
   if is_close_up { player.press("z") }
   expect player.screen().lines().size <= rows % 60
 }
+
+// Checks what has to hold on every screen, whatever was pressed to get there.
+fn Player.check(edit self) {
+  (level, run) = (@game.level(), @game.run())
+  if run.advice is some(call) {
+    expect level.refusal(call.driver, call.start) is none
+    expect levels.slowest_call <= call.speed <= levels.fastest_call
+    expect levels.shortest_call <= call.seconds <= levels.longest_call
+  }
+
+  // A trail belongs to the run that's on the chart.
+  if @game.trail is some(trail) { expect causes.chain_from(run, trail.links[0]) == trail.links }
+  for line in [
+    words.status(@game),
+    words.story(@game),
+    words.coaching(@game),
+    words.outcome(@game),
+  ] {
+    expect line.char_count() < 80
+  }
+}
+
+test "no keys break the game's rules, or win it without a call that meets the target" (
+  choices: List<u8>,
+  level: u8,
+  begins_with_solution: Bool,
+) {
+  set_time_limit(120s)
+  var player = Player.new(level % levels.all.size)
+  if begins_with_solution { player.call(player.game.level().solution) }
+  for choice in choices.first_items(60) {
+    had_won = player.game.progress().has_won
+    level_before = player.game.level_index
+    events = player.session.active_events()
+    player.session.send_event(events[choice % events.size])
+    player.wait(1)
+    if player.session.has_quit() { return }
+
+    player.check()
+    if player.game.level_index == level_before and player.game.progress().has_won and not had_won {
+      expect player.game.run().advice is not none and player.game.verdict() == :dissolved
+    }
+  }
+}
+
+test "the whole story of each level fits on a narrow screen" {
+  var player = Player.new(each(0..levels.all.size))
+  player.game.follow_to_origin()
+  while player.game.motion == :tracing {
+    player.game.tick()
+    expect words.story(player.game).char_count() < 80
+  }
+
+  player.check()
+  expect player.game.progress().has_found_cause
+}
+
+test "canceling a changed call doesn't leave the original's trail on the replay" {
+  var player = Player.new()
+  player.call(Advice { ..levels.all[0].solution, start: 60 })
+  player.press("\rttr{escape}")
+  player.check()
+}
