@@ -1,4 +1,5 @@
-import ./driving { Kind, mile, mph }
+import ./driving { Ahead, Cause, Kind, Scene, mile, mph }
+import ./levels
 import ./traffic { Advice, Road, Vehicle }
 
 // An empty truck, the egg truck, and twenty loaded trucks.
@@ -30,4 +31,31 @@ test "braking behind a called driver leads back to the call" {
   run = Run.new(convoy(), Advice { driver: 3, start: 0, speed: 40 * mph, seconds: 60 })
   origin = chain_from(run, Spot { driver: 8, second: 40 }).last() else panic("it didn't brake")
   expect origin.driver == 3 and state_at(run, origin).cause == :advice
+}
+
+// The road as this driver saw it a second earlier, with everything but this cause taken away.
+fn scene_with_only(cause: Cause, run: Run, spot: Spot) -> Scene {
+  far_behind = -1000 * mile
+  match cause {
+    :bump => Scene { bump: run.road.bump }
+    :advice => Scene { bump: far_behind, advised_speed: run.advice?.speed }
+    :vehicle_ahead => {
+      leader = run.tracks[spot.driver - 1][spot.second - 1]
+      rear = leader.position - run.road.vehicles[spot.driver - 1].kind.length
+      Scene { bump: far_behind, ahead: Ahead { rear, speed: leader.speed } }
+    }
+  }
+}
+
+test "the recorded cause would have slowed the driver just as much by itself" {
+  level = levels.all[each(0..levels.all.size)]
+  late = Advice { ..level.solution, start: level.solution.start + 35 }
+  run = Run.new(level.road, each(none, level.solution, late))
+  for driver, track in run.tracks {
+    for second, state in track {
+      scene = scene_with_only(state.cause else continue, run, Spot { driver, second })
+      expect driving.step(run.road.vehicles[driver].kind, track[second - 1], scene).speed
+        == state.speed
+    }
+  }
 }

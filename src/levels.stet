@@ -133,7 +133,7 @@ pub const all: List<Level> = [
     title: "Miles Back",
     briefing: "This standstill is miles from whatever began it, and the driver to blame crossed the summit long ago. It's a long chain, so press T to follow it all.",
     road: Road {
-      vehicles: line_up("cELl.cegllcEllElllEllcLl" + "LlecLeclLlelLcelLlec".repeat(7)),
+      vehicles: line_up("cELl.cegllcEllElllEllcLl" + "LlecLeclLlelLcelLlec".repeat(7) + "L"),
       start: 600 * tenth,
       bump: 608 * tenth,
       seconds: 860,

@@ -38,7 +38,7 @@ fn radio_call(call: Advice) -> Text {
 // Each gives away more of a call that wins.
 pub fn hints(call: Advice) -> [Text; hint_count] {
   [
-    "Try {driver_name(call.driver)}, who is a little way behind the driver who began it.",
+    "Try {driver_name(call.driver)}, a little way behind the driver who began it.",
     "Make the call at {units.clock(call.start)}, well before the wave arrives.",
     "Ask for {units.speed(call.speed)}, for {call.seconds} seconds.",
   ]

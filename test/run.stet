@@ -1,9 +1,13 @@
-// Types into the built program, PROGRAM, on a terminal of its own, and checks what it draws.
+// Plays the largest level in the built program, PROGRAM, on a terminal of its own.
 import exec
 import net
 import settings
 import tasks
 import extra/tui
+
+const down = "\x1b[B"
+const right = "\x1b[C"
+const home = "\x1b[H"
 
 // Plays the program's output on `screen`, which is a terminal emulator, until that shows `text`.
 fn wait_for(terminal: net.Conn, edit screen: tui.Pane, text: Str) {
@@ -27,8 +31,16 @@ fn main() {
   terminal = Exec.stream(child, :input) else panic("it has no terminal")
   var screen = tui.Pane.new(80, 24, 0)
   wait_for(terminal, edit screen, "patrol")
-  terminal.add("\r\x1b[A".bytes)
-  wait_for(terminal, edit screen, "#23 Luis")
+
+  // Go to the last level, which is the largest, and trace its standstill.
+  terminal.add("p\rT".bytes)
+  wait_for(terminal, edit screen, "Found it!")
+
+  // Rewind to 0:15, pick the next driver with a radio, and ask for 35 mph for 70 seconds.
+  terminal.add("r{home}]{right.repeat(5)}{down}-{">".repeat(10)}".bytes)
+  wait_for(terminal, edit screen, "#11 Earl, at 0:15 ease off to 35 mph for 70 seconds")
+  terminal.add("\r".bytes)
+  wait_for(terminal, edit screen, "Everyone keeps rolling!")
   terminal.add("q".bytes)
 
   // Read to the end, since it can't end while the terminal's buffer is full.
