@@ -16,3 +16,20 @@
    the driver I called, and the same call always gives the same replay.
 6. Every level starts with a standstill, and can be won with one call that I can make.
 7. I win only if everyone really kept rolling and got over the summit in time.
+
+## Other rules
+- There's one lane, so nobody overtakes. Everyone cruises at 55 mph, and the climb has one grade.
+- A driver who brakes hard for the vehicle ahead keeps braking until they're 3 mph slower than it,
+  and then needs a moment to find a gear. Easing off is gentle, but a deep one can start a new wave.
+- Any loss of speed counts as braking, even without the pedal. If several things hold a driver back,
+  the tightest is the cause, and a tie goes to the vehicle ahead, and then to the bump.
+- Tracing goes to the latest braking of the vehicle ahead, so it follows the bottom of the wave.
+- The bump isn't drawn until a trail has reached it. The cause counts as found only if someone on
+  that trail stopped. You can win a level without finding it.
+- A call asks for 10 to 50 mph, for 5 to 120 seconds, each in steps of 5. A new call replaces the
+  last one, and you may try as often as you like.
+- Some drivers have no radio, and on some levels the radio doesn't work at first.
+- The target speed applies to the whole run, even before the foot of the climb and past the summit.
+- Speeds are shown rounded down. When lines would run together, the chart draws only some of them,
+  but colors each cell by the slowest of all the vehicles in it.
+- Every level is open from the start. Leaving one drops its call, and nothing is saved on quitting.
