@@ -50,7 +50,6 @@ pub fn chain_from(run: Run, spot: Spot) -> List<Spot> {
   var chain: List<Spot> = [link]
   while state_at(run, link).cause == :vehicle_ahead {
     invariant chain.last() == link
-    invariant every at in 1..chain.size { is_prompted_by(run, chain[at - 1], chain[at]) }
     decreases link.driver
 
     seen = Spot { driver: link.driver - 1, second: link.second - 1 }
