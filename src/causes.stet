@@ -17,14 +17,18 @@ fn last_braking(run: Run, spot: Spot) -> Spot? {
   Spot { ..spot, second: try so_far.find_last_where(state => state.cause is not none) }
 }
 
+// Whether `braking` is this driver's latest braking step, at second `until` or before it.
+spec fn is_latest_braking(run: Run, braking: Spot, driver: Int, until: Int) -> Bool {
+  braking.driver == driver
+    and braking.second <= until
+    and run.tracks[driver][braking.second].cause is not none
+    and every second in braking.second + 1..=until { run.tracks[driver][second].cause is none }
+}
+
 // Whether `prompt` is the latest braking that the driver at `braking` could have seen ahead.
 spec fn is_prompted_by(run: Run, braking: Spot, prompt: Spot) -> Bool {
   state_at(run, braking).cause == :vehicle_ahead
-    and prompt.driver == braking.driver - 1
-    and prompt.second < braking.second
-    and every second in prompt.second + 1..braking.second {
-      run.tracks[prompt.driver][second].cause is none
-    }
+    and is_latest_braking(run, prompt, braking.driver - 1, braking.second - 1)
 }
 
 // Returns this driver's latest braking step, then the one ahead that prompted it, and so on. It's
@@ -34,9 +38,7 @@ pub fn chain_from(run: Run, spot: Spot) -> List<Spot> {
 
   claim result.is_empty()
     == every second in 0..=spot.second { run.tracks[spot.driver][second].cause is none }
-  claim if result.first() is some(first) {
-    first.driver == spot.driver and first.second <= spot.second
-  }
+  claim if result.first() is some(first) { is_latest_braking(run, first, spot.driver, spot.second) }
 
   claim every link in result { is_in(run, link) and state_at(run, link).cause is not none }
   claim every at in 1..result.size { is_prompted_by(run, result[at - 1], result[at]) }

@@ -33,6 +33,15 @@ test "braking behind a called driver leads back to the call" {
   expect origin.driver == 3 and state_at(run, origin).cause == :advice
 }
 
+test "a driver who has braked twice is traced from the later time" {
+  run = Run.new(convoy(), Advice { driver: 1, start: 150, speed: 40 * mph, seconds: 5 })
+  expect chain_from(run, Spot { driver: 1, second: 240 }) == [Spot { driver: 1, second: 155 }]
+  expect chain_from(run, Spot { driver: 1, second: 151 }) == [Spot { driver: 1, second: 151 }]
+
+  before_the_call = chain_from(run, Spot { driver: 1, second: 150 })
+  expect before_the_call.size == 1 and state_at(run, before_the_call[0]).cause == :bump
+}
+
 // The road as this driver saw it a second earlier, with everything but this cause taken away.
 fn scene_with_only(cause: Cause, run: Run, spot: Spot) -> Scene {
   far_behind = -1000 * mile
