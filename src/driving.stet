@@ -126,6 +126,28 @@ fn limit_from(cause: Cause, kind: Kind, now: State, scene: Scene) -> Int? {
   }
 }
 
+// Whether this cause, by itself, would let the driver go at `speed`.
+spec fn allows(cause: Cause, kind: Kind, now: State, scene: Scene, speed: Int) -> Bool {
+  if limit_from(cause, kind, now, scene) is some(limit) { speed <= limit } else { true }
+}
+
+// Whether `cause` is what slowed the driver to `speed`. Its limit set that speed, as far as the
+// brakes could reach it, and no other is tighter. A tie goes to the vehicle ahead, and then to the
+// bump.
+pub spec fn is_true_cause(cause: Cause, kind: Kind, now: State, scene: Scene, speed: Int) -> Bool {
+  limit = limit_from(cause, kind, now, scene) else return false
+  speed == max(limit, max(now.speed - hardest_braking, 0))
+    and allows(:vehicle_ahead, kind, now, scene, limit)
+    and allows(:bump, kind, now, scene, limit)
+    and allows(:advice, kind, now, scene, limit)
+    and match cause {
+      :vehicle_ahead => true
+      :bump => allows(:vehicle_ahead, kind, now, scene, limit + 1)
+      :advice => allows(:vehicle_ahead, kind, now, scene, limit + 1)
+        and allows(:bump, kind, now, scene, limit + 1)
+    }
+}
+
 // The driver goes as fast as the tightest limit allows, and if that means slowing down, that limit
 // is the cause.
 pub fn step(kind: Kind, now: State, scene: Scene) -> State {
@@ -144,6 +166,9 @@ pub fn step(kind: Kind, now: State, scene: Scene) -> State {
   claim if result.cause == :advice {
     scene.advised_speed is some(advised) and result.speed >= advised
   }
+
+  // It's the one that set the speed.
+  claim if result.cause is some(cause) { is_true_cause(cause, kind, now, scene, result.speed) }
 
   // A vehicle that cruises along at a comfortable distance is never blamed.
   claim if scene.ahead is some(ahead) and is_undisturbed(now, ahead) {

@@ -74,3 +74,20 @@ test "a loaded truck needs time to find a gear, once the road clears" {
   expect drive(:loaded, standing, open_road, 5).map(state => Int(state.speed))
     == [0, 0, 0, 0, 5, 10]
 }
+
+test "the tightest limit is the cause, and a tie goes to the vehicle ahead, and then to the bump" {
+  // At first, each of the three asks this egg truck for exactly 30 mph.
+  now = State { position: 0, speed: 305, cause: :vehicle_ahead, is_on_brakes: true }
+  tied = Scene { bump: 0, ahead: Ahead { rear: mile, speed: 330 }, advised_speed: 300 }
+  faster_ahead = Scene { ..tied, ahead: Ahead { rear: mile, speed: 331 } }
+  (scene, speed, cause) = each(
+    (tied, 300, Cause.vehicle_ahead),
+    (Scene { ..tied, bump: -mile }, 300, Cause.vehicle_ahead),
+    (Scene { ..tied, advised_speed: none }, 300, Cause.vehicle_ahead),
+    (faster_ahead, 300, Cause.bump),
+    (Scene { ..faster_ahead, bump: -mile }, 300, Cause.advice),
+    (Scene { ..tied, advised_speed: 299 }, 299, Cause.advice),
+  )
+  next = step(:eggs, now, scene)
+  expect next.speed == speed and next.cause == cause
+}

@@ -182,6 +182,41 @@ pub fn Run.plan(self, advice: Advice) -> Track {
   track
 }
 
+// What this driver faces at this second. It's written apart from the code that makes scenes, so
+// that one slip can't change both.
+spec fn scene_faced(run: Run, driver: Size, second: Size) -> Scene {
+  require driver < run.tracks.size, second <= run.road.seconds
+
+  ahead: Ahead? = if driver == 0 {
+    none
+  } else {
+    leader = run.tracks[driver - 1][second]
+    Ahead { rear: leader.position - run.road.vehicles[driver - 1].kind.length, speed: leader.speed }
+  }
+
+  is_called = run.advice is some(call)
+    and call.driver == driver
+    and call.start <= second < call.start + call.seconds
+  Scene {
+    bump: run.road.bump,
+    ahead,
+    advised_speed: if is_called { run.advice?.speed } else { none },
+  }
+}
+
+// In every run, a recorded cause is the limit that set the driver's speed, of those that they
+// really faced a second earlier.
+pub proof fn every_cause_is_true(run: Run, driver: Size, second: Size) {
+  require driver < run.tracks.size, second < run.road.seconds
+
+  spec kind = run.road.vehicles[driver].kind
+  spec now = run.tracks[driver][second]
+  spec next = run.tracks[driver][second + 1]
+  claim if next.cause is some(cause) {
+    driving.is_true_cause(cause, kind, now, scene_faced(run, driver, second), next.speed)
+  }
+}
+
 // Advice can't reach a driver who is ahead of the one who gets it, or anyone before it starts.
 spec fn is_out_of_reach(advice: Advice?, driver: Int, second: Int) -> Bool {
   if advice is some(call) { driver < call.driver or second <= call.start } else { true }
