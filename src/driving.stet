@@ -84,6 +84,14 @@ pub spec fn is_undisturbed(now: State, ahead: Ahead) -> Bool {
     and now.cause != :vehicle_ahead
 }
 
+// Whether the vehicle ahead is a reason to slow down right now: it's slower, or it's too close, or
+// the driver is already on the brakes for it and hasn't finished overreacting.
+pub spec fn is_in_the_way(now: State, ahead: Ahead) -> Bool {
+  ahead.speed < now.speed
+    or ahead.rear - now.position <= following_gap(now.speed)
+    or (now.is_on_brakes and now.cause == :vehicle_ahead and now.speed > ahead.speed - overreaction)
+}
+
 // The fastest that a driver can go this second and still stop, whatever the vehicle ahead does.
 fn safe_speed(position: Int, ahead: Ahead) -> Speed {
   room = ahead.rear + stopping_distance(ahead.speed) - standing_gap - position
@@ -156,11 +164,14 @@ pub fn step(kind: Kind, now: State, scene: Scene) -> State {
 
   // Every slowdown has a cause, and it's something that this driver really faced.
   claim (result.cause is not none) == (result.speed < now.speed)
-  claim if result.cause == :vehicle_ahead { scene.ahead is not none }
+  claim if result.cause == :vehicle_ahead {
+    scene.ahead is some(ahead) and is_in_the_way(now, ahead)
+  }
+
   claim if result.cause == :bump {
     kind.bump_speed is some(crossing)
       and result.speed >= crossing
-      and now.position - kind.length < scene.bump
+      and now.position - kind.length < scene.bump < now.position + mile / 10
   }
 
   claim if result.cause == :advice {
@@ -191,6 +202,10 @@ pub fn step(kind: Kind, now: State, scene: Scene) -> State {
       (wanted, tightest) = (limit, cause)
     }
   }
+
+  // These two steps spare the proof of the cause a long search.
+  prove if tightest is some(cause) { limit_from(cause, kind, now, scene) == wanted }
+  prove every cause: Cause { allows(cause, kind, now, scene, wanted) }
 
   speed = max(wanted, max(now.speed - hardest_braking, 0))
   is_on_brakes = now.speed - speed > coasting

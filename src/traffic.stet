@@ -210,11 +210,40 @@ pub proof fn every_cause_is_true(run: Run, driver: Size, second: Size) {
   require driver < run.tracks.size, second < run.road.seconds
 
   spec kind = run.road.vehicles[driver].kind
+  spec scene = scene_faced(run, driver, second)
   spec now = run.tracks[driver][second]
   spec next = run.tracks[driver][second + 1]
-  claim if next.cause is some(cause) {
-    driving.is_true_cause(cause, kind, now, scene_faced(run, driver, second), next.speed)
+  claim if next.cause is some(cause) { driving.is_true_cause(cause, kind, now, scene, next.speed) }
+
+  // Whatever the limits' formulas say, nothing is blamed unless it's a real hindrance at that time.
+  claim if next.cause == :vehicle_ahead {
+    scene.ahead is some(ahead) and driving.is_in_the_way(now, ahead)
   }
+
+  claim if next.cause == :bump {
+    now.position - kind.length < run.road.bump < now.position + driving.mile / 10
+  }
+}
+
+spec fn is_undisturbed_at(run: Run, driver: Size, second: Size) -> Bool {
+  require driver < run.tracks.size, second <= run.road.seconds
+
+  scene_faced(run, driver, second).ahead is some(ahead)
+    and driving.is_undisturbed(run.tracks[driver][second], ahead)
+}
+
+// Once the vehicle ahead is cruising at a comfortable distance, it isn't blamed until it brakes
+// again. So a trace never jumps back to a slowdown that was already over.
+pub proof fn old_braking_is_never_blamed(run: Run, driver: Size, calm: Size, second: Size) {
+  require 0 < driver < run.tracks.size, calm <= second < run.road.seconds
+  require is_undisturbed_at(run, driver, calm)
+  require every later in calm + 1..=second { run.tracks[driver - 1][later].cause is none }
+  decreases second
+
+  claim is_undisturbed_at(run, driver, second)
+  claim run.tracks[driver][second + 1].cause != :vehicle_ahead
+
+  if calm < second { old_braking_is_never_blamed(run, driver, calm, second - 1) }
 }
 
 // Advice can't reach a driver who is ahead of the one who gets it, or anyone before it starts.
