@@ -92,6 +92,14 @@ pub spec fn is_in_the_way(now: State, ahead: Ahead) -> Bool {
     or (now.is_on_brakes and now.cause == :vehicle_ahead and now.speed > ahead.speed - overreaction)
 }
 
+// Whether there's room to slow to the load's speed by the bump. A driver judges that distance
+// before gaining speed, so it can be out by one second's gain.
+pub spec fn is_ready_for_bump(kind: Kind, now: State, bump: Int) -> Bool {
+  crossing = kind.bump_speed else return true
+  distance = max(bump - now.position + kind.acceleration, 0)
+  now.speed * now.speed <= crossing * crossing + 2 * braking_for_bump * distance
+}
+
 // The fastest that a driver can go this second and still stop, whatever the vehicle ahead does.
 fn safe_speed(position: Int, ahead: Ahead) -> Speed {
   room = ahead.rear + stopping_distance(ahead.speed) - standing_gap - position
@@ -180,6 +188,15 @@ pub fn step(kind: Kind, now: State, scene: Scene) -> State {
 
   // It's the one that set the speed.
   claim if result.cause is some(cause) { is_true_cause(cause, kind, now, scene, result.speed) }
+
+  // An advised driver does ease off, and the advice alone never takes the brake pedal.
+  claim if scene.advised_speed is some(advised) { result.speed <= max(advised, now.speed - easing) }
+  claim if result.cause == :advice { not result.is_on_brakes }
+
+  // A delicate load that can slow for the bump in time does so, until it has cleared it.
+  claim if now.position - kind.length < scene.bump and is_ready_for_bump(kind, now, scene.bump) {
+    is_ready_for_bump(kind, result, scene.bump)
+  }
 
   // A vehicle that cruises along at a comfortable distance is never blamed.
   claim if scene.ahead is some(ahead) and is_undisturbed(now, ahead) {

@@ -91,3 +91,9 @@ test "the tightest limit is the cause, and a tie goes to the vehicle ahead, and 
   next = step(:eggs, now, scene)
   expect next.speed == speed and next.cause == cause
 }
+
+test "a delicate load that's gaining speed can reach the bump 0.1 mph too fast, for one second" {
+  states = drive(:eggs, State { position: 0, speed: 293 }, Scene { bump: 301 }, 2)
+  expect states[1] == State { position: 301, speed: 301 }
+  expect states[2] == State { position: 601, speed: 300, cause: :bump }
+}

@@ -29,6 +29,11 @@ test "each level opens on a standstill that began at the bump, and that clears b
   expect causes.state_at(run, origin_of_standstill(run)).cause == :bump
 }
 
+test "each level starts far enough back for a delicate load to slow for the bump" {
+  road = all[each(0..all.size)].road
+  expect Run.new(road, none).tracks.all(track => track[0].position + mile / 10 <= road.bump)
+}
+
 test "no level is won by a call that's too slight, too late or too heavy" {
   level = all[each(0..all.size)]
   call = level.solution

@@ -1,5 +1,5 @@
 // A whole line of vehicles on one lane, from the first second to the last. Vehicle 0 is in front.
-import ./driving { Ahead, Kind, Scene, Speed, State, cruising_speed, hardest_braking }
+import ./driving { Ahead, Kind, Scene, Speed, State, cruising_speed, hardest_braking, mile, mph }
 
 // `spare_gap` is how much further back it starts than its driver would be content with.
 pub data Vehicle { kind: Kind, spare_gap: Size = 0, has_radio: Bool = true }
@@ -221,7 +221,7 @@ pub proof fn every_cause_is_true(run: Run, driver: Size, second: Size) {
   }
 
   claim if next.cause == :bump {
-    now.position - kind.length < run.road.bump < now.position + driving.mile / 10
+    now.position - kind.length < run.road.bump < now.position + mile / 10
   }
 }
 
@@ -244,6 +244,38 @@ pub proof fn old_braking_is_never_blamed(run: Run, driver: Size, calm: Size, sec
   claim run.tracks[driver][second + 1].cause != :vehicle_ahead
 
   if calm < second { old_braking_is_never_blamed(run, driver, calm, second - 1) }
+}
+
+// For as long as the call lasts, the driver loses at least half a mile an hour each second until
+// they're down to its speed, and then doesn't go above it.
+pub proof fn a_called_driver_eases_off(run: Run, call: Advice, second: Size) {
+  require run.advice == call, call.driver < run.tracks.size, second < run.road.seconds
+  require call.start <= second < call.start + call.seconds
+
+  spec track = run.tracks[call.driver]
+  claim track[second + 1].speed <= max(call.speed, track[second].speed - mph / 2)
+}
+
+// In each second in which a delicate load touches the bump, it's going at the load's speed or less,
+// if it started a tenth of a mile back. One that's gaining speed may arrive 0.1 mph over.
+pub proof fn a_delicate_load_slows_for_the_bump(run: Run, driver: Size, second: Size) {
+  require driver < run.tracks.size, second < run.road.seconds
+  require run.tracks[driver][0].position + mile / 10 <= run.road.bump
+  decreases second
+
+  spec kind = run.road.vehicles[driver].kind
+  spec now = run.tracks[driver][second]
+  spec next = run.tracks[driver][second + 1]
+  claim if now.position - kind.length < run.road.bump {
+    driving.is_ready_for_bump(kind, next, run.road.bump)
+  }
+
+  claim if kind.bump_speed is some(crossing)
+      and now.position - kind.length < run.road.bump <= next.position {
+    next.speed <= crossing + 1
+  }
+
+  if second > 0 { a_delicate_load_slows_for_the_bump(run, driver, second - 1) }
 }
 
 // Advice can't reach a driver who is ahead of the one who gets it, or anyone before it starts.
