@@ -24,6 +24,12 @@ pub data Progress {
   hints_taken: Size = 0,
 }
 
+spec fn keeps_marks(before: Progress, after: Progress) -> Bool {
+  (after.has_seen_bump or not before.has_seen_bump)
+    and (after.has_found_cause or not before.has_found_cause)
+    and (after.has_won or not before.has_won)
+}
+
 // A call that's being made up. Its driver and its start are wherever the cursor is.
 pub data Draft { speed: Speed = 40 * mph, seconds: Size = 20 }
 
@@ -42,11 +48,39 @@ pub type Game {
   pub is_close_up: Bool = false,
   pub dialog: Dialog? = :briefing,
 }
-  // The original has no call in it, and a replay is of the very same road.
-  claim @original.advice is none
+  claim @level_index < levels.all.size and @progress_by_level.size == levels.all.size
+
+  // The original is of the level's road and has no call in it, and a replay is of the very same
+  // road.
+  claim @original.road == levels.all[@level_index].road and @original.advice is none
   claim if @replay is some(replay) { replay.road == @original.road and replay.advice is not none }
+  claim if @motion == :replaying { @replay is not none and @draft is none }
+
+  // Only the level that's being played is ever marked as won, and only by a replay that meets its
+  // target.
+  claim every method {
+    every index, progress in @progress_by_level {
+      if progress.has_won and not (old @progress_by_level)[index].has_won {
+        index == @level_index
+          and @replay is some(replay)
+          and target.is_met(replay.value, levels.all[index].target)
+      }
+    }
+  }
+
+  // No mark is ever taken away.
+  claim every method {
+    every index, progress in @progress_by_level {
+      keeps_marks((old @progress_by_level)[index], progress)
+    }
+  }
 
 pub fn Game.new(level_index: Size = 0) -> Game {
+  claim result.level_index == level_index
+  claim every progress in result.progress_by_level {
+    not (progress.has_won or progress.has_found_cause or progress.has_seen_bump)
+  }
+
   original = Run.new(levels.all[level_index].road, none)
   Game { level_index, cursor: levels.opening_spot(original), original: Frozen.of(original) }
 }
@@ -215,6 +249,14 @@ pub fn Game.send_call(edit self) {
 
 // Skips what's left of the replay, and puts the cursor where its outcome was decided.
 pub fn Game.finish_replay(edit self) {
+  // A replay that meets the target does win.
+  claim if old @motion == :replaying
+      and old @replay is some(replay)
+      and target.is_met(replay.value, levels.all[@level_index].target) {
+    @progress_by_level[@level_index].has_won
+  }
+
+  if @motion != :replaying { return }
   @motion = :paused
   verdict = @verdict()
   if verdict == :dissolved { @progress_by_level[@level_index].has_won = true }

@@ -8,16 +8,23 @@ pub data Target { lowest_speed: Speed, summit: Int, deadline: Size }
 
 pub type Verdict = dissolved | too_slow | too_late
 
+spec fn keeps_rolling(run: Run, target: Target) -> Bool {
+  every track in run.tracks {
+    every state in track { state.speed >= target.lowest_speed }
+  }
+}
+
+pub spec fn is_met(run: Run, target: Target) -> Bool {
+  keeps_rolling(run, target)
+    and target.deadline <= run.road.seconds
+    and every track in run.tracks { track[target.deadline].position >= target.summit }
+}
+
 pub fn judge(run: Run, target: Target) -> Verdict {
   require target.deadline <= run.road.seconds
 
-  spec keeps_rolling = every track in run.tracks {
-    every state in track { state.speed >= target.lowest_speed }
-  }
-
-  spec is_on_time = every track in run.tracks { track[target.deadline].position >= target.summit }
-  claim (result == :dissolved) == (keeps_rolling and is_on_time)
-  claim (result == :too_slow) == not keeps_rolling
+  claim (result == :dissolved) == is_met(run, target)
+  claim (result == :too_slow) == not keeps_rolling(run, target)
 
   if run.tracks.any(track => track.any(state => state.speed < target.lowest_speed)) {
     return :too_slow
