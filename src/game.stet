@@ -56,6 +56,12 @@ pub type Game {
   claim if @replay is some(replay) { replay.road == @original.road and replay.advice is not none }
   claim if @motion == :replaying { @replay is not none and @draft is none }
 
+  // Every call keeps to the radio's limits.
+  claim if @draft is some(draft) { levels.can_ask_for(draft.speed, draft.seconds) }
+  claim if @replay is some(replay) and replay.advice is some(call) {
+    levels.can_call(levels.all[@level_index], call)
+  }
+
   // Only the level that's being played is ever marked as won, and only by a replay that meets its
   // target.
   claim every method {
@@ -239,6 +245,23 @@ pub fn Game.refusal(self) -> levels.Refusal? { @level().refusal(@cursor.driver, 
 
 // Starts the replay, unless the driver can't be reached.
 pub fn Game.send_call(edit self) {
+  // A call that the radio can make is replayed just as it was drafted. Any other changes nothing.
+  spec cursor = old @cursor
+  claim if old @draft is some(draft) {
+    call = Advice {
+      driver: cursor.driver,
+      start: cursor.second,
+      speed: draft.speed,
+      seconds: draft.seconds,
+    }
+
+    if levels.can_call(levels.all[@level_index], call) {
+      @motion == :replaying and @replay is some(replay) and replay.advice == call
+    } else {
+      identical(self, old self)
+    }
+  }
+
   advice = @drafted_advice() else return
   if @refusal() is not none { return }
 

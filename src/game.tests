@@ -5,3 +5,18 @@ test "there's nothing to finish unless a replay is playing" {
   game.finish_replay()
   expect game == before
 }
+
+test "the radio reaches every speed and length of call, and stops at the ends" {
+  var game = Game.new(), speeds = List<Int>(), lengths = List<Int>()
+  game.open_radio()
+  game.adjust_draft(speed_steps: -100, seconds_steps: -100)
+  for _ in 0..30 {
+    call = game.drafted_advice() else panic("the radio closed")
+    speeds.push(call.speed)
+    lengths.push(call.seconds)
+    game.adjust_draft(speed_steps: 1, seconds_steps: 1)
+  }
+
+  expect speeds == List.filled_by(30, presses => min(10 + 5 * presses, 50) * mph)
+  expect lengths == List.filled_by(30, presses => min(5 + 5 * presses, 120))
+}

@@ -34,6 +34,23 @@ pub fn Level.refusal(self, driver: Size, second: Size) -> Refusal? {
   none
 }
 
+// What a call may ask for. The numbers are those in NOTES.md, and not the constants above, so that
+// a change to one of those is noticed.
+pub spec fn can_ask_for(speed: Int, seconds: Int) -> Bool {
+  10 * mph <= speed <= 50 * mph
+    and speed % (5 * mph) == 0
+    and 5 <= seconds <= 120
+    and seconds % 5 == 0
+}
+
+// Whether the radio can make this call on this level.
+pub spec fn can_call(level: Level, call: Advice) -> Bool {
+  level.road.vehicles.get(call.driver) is some(vehicle)
+    and vehicle.has_radio
+    and call.start >= level.radio_from
+    and can_ask_for(call.speed, call.seconds)
+}
+
 // Where the player comes in: the last driver, just after they've joined the standstill.
 pub fn opening_spot(original: Run) -> Spot {
   track = original.tracks.last() else panic("every level has vehicles")
