@@ -9,6 +9,9 @@ pub spec fn is_in(run: Run, spot: Spot) -> Bool {
   spot.driver < run.tracks.size and spot.second <= run.road.seconds
 }
 
+// What claims use in place of `state_at`, so that they share no code with what they check.
+pub spec fn recorded_at(run: Run, spot: Spot) -> State { run.tracks[spot.driver][spot.second] }
+
 pub fn state_at(run: Run, spot: Spot) -> State { run.tracks[spot.driver][spot.second] }
 
 // The driver's latest braking step, at this second or before it.
@@ -27,8 +30,18 @@ spec fn is_latest_braking(run: Run, braking: Spot, driver: Int, until: Int) -> B
 
 // Whether `prompt` is the latest braking that the driver at `braking` could have seen ahead.
 spec fn is_prompted_by(run: Run, braking: Spot, prompt: Spot) -> Bool {
-  state_at(run, braking).cause == :vehicle_ahead
+  recorded_at(run, braking).cause == :vehicle_ahead
     and is_latest_braking(run, prompt, braking.driver - 1, braking.second - 1)
+}
+
+// Whether each link is a braking step of this run that the next one prompted. A chain never breaks
+// off before it reaches the bump or the player's own call.
+pub spec fn is_chain(run: Run, links: [Spot]) -> Bool {
+  (every link in links {
+    is_in(run, link) and recorded_at(run, link).cause is not none
+  })
+    and (every at in 1..links.size { is_prompted_by(run, links[at - 1], links[at]) })
+    and if links.last() is some(origin) { recorded_at(run, origin).cause is some(:bump | :advice) }
 }
 
 // Returns this driver's latest braking step, then the one ahead that prompted it, and so on. It's
@@ -40,11 +53,7 @@ pub fn chain_from(run: Run, spot: Spot) -> List<Spot> {
     == every second in 0..=spot.second { run.tracks[spot.driver][second].cause is none }
   claim if result.first() is some(first) { is_latest_braking(run, first, spot.driver, spot.second) }
 
-  claim every link in result { is_in(run, link) and state_at(run, link).cause is not none }
-  claim every at in 1..result.size { is_prompted_by(run, result[at - 1], result[at]) }
-
-  // The chain never breaks off before it reaches the bump or the player's own call.
-  claim if result.last() is some(origin) { state_at(run, origin).cause is some(:bump | :advice) }
+  claim is_chain(run, result)
   claim terminates
   claim never panics
 

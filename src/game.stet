@@ -62,6 +62,11 @@ pub type Game {
     levels.can_call(levels.all[@level_index], call)
   }
 
+  // A trail is a chain of braking in the run that's on the chart.
+  claim if @trail is some(trail) {
+    causes.is_chain(charted(@original, @replay, @draft), trail.links)
+  }
+
   // Only the level that's being played is ever marked as won, and only by a replay that meets its
   // target.
   claim every method {
@@ -74,12 +79,46 @@ pub type Game {
     }
   }
 
+  // The bump is only revealed by following a trail all the way to it, and that only finds the cause
+  // if someone on the trail stopped.
+  claim every method {
+    run = charted(@original, @replay, @draft)
+    every index, progress in @progress_by_level {
+      before = (old @progress_by_level)[index]
+      is_newly_found = progress.has_found_cause and not before.has_found_cause
+      if is_newly_found or (progress.has_seen_bump and not before.has_seen_bump) {
+        index == @level_index
+          and @trail is some(trail)
+          and is_at_bump(run, trail, @cursor)
+          and if is_newly_found { has_stop(run, trail) }
+      }
+    }
+  }
+
   // No mark is ever taken away.
   claim every method {
     every index, progress in @progress_by_level {
       keeps_marks((old @progress_by_level)[index], progress)
     }
   }
+
+// The run that's on the chart, for Game's claims, which can't call its methods.
+spec fn charted(original: Frozen<Run>, replay: Frozen<Run>?, draft: Draft?) -> Run {
+  if draft is none and replay is some(run) { run.value } else { original.value }
+}
+
+// Whether the cursor is at the end of the trail, on a driver who is braking for the bump.
+spec fn is_at_bump(run: Run, trail: Trail, cursor: Spot) -> Bool {
+  trail.links.last() == cursor
+    and causes.is_in(run, cursor)
+    and causes.recorded_at(run, cursor).cause == :bump
+}
+
+spec fn has_stop(run: Run, trail: Trail) -> Bool {
+  any link in trail.links {
+    causes.is_in(run, link) and causes.recorded_at(run, link).speed == 0
+  }
+}
 
 pub fn Game.new(level_index: Size = 0) -> Game {
   claim result.level_index == level_index
@@ -95,6 +134,8 @@ pub fn Game.level(self) -> read Level { levels.all[@level_index] }
 
 // The run that's on the chart. A new call replaces the last one, so it's drafted on the original.
 pub fn Game.run(self) -> read Run {
+  claim result == charted(@original, @replay, @draft)
+
   if @draft is none and @replay is some(replay) { replay.value } else { @original.value }
 }
 
@@ -199,6 +240,13 @@ pub fn Game.standstill_on_trail(self) -> Spot? {
 }
 
 fn Game.go_to_link(edit self, at: Size) {
+  // Following a trail from a stop to the bump does find the cause.
+  claim if @trail is some(trail)
+      and is_at_bump(@run(), trail, @cursor)
+      and has_stop(@run(), trail) {
+    @progress_by_level[@level_index].has_found_cause
+  }
+
   edit trail = @trail else panic("there's no trail to follow")
   trail.at = at
   @cursor = trail.links[at]
@@ -221,7 +269,11 @@ pub fn Game.open_radio(edit self) {
   @trail = none
 }
 
-pub fn Game.close_radio(edit self) { @draft = none }
+// Drops the draft. If that puts a replay back on the chart, a trail through the original has to go.
+pub fn Game.close_radio(edit self) {
+  if @draft is not none and @replay is not none { @trail = none }
+  @draft = none
+}
 
 pub fn Game.adjust_draft(edit self, speed_steps: Int = 0, seconds_steps: Int = 0) {
   edit draft = @draft else return
