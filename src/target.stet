@@ -14,10 +14,14 @@ spec fn keeps_rolling(run: Run, target: Target) -> Bool {
   }
 }
 
+spec fn has_everyone_reached(run: Run, position: Int, second: Int) -> Bool {
+  every track in run.tracks { track[second].position >= position }
+}
+
 pub spec fn is_met(run: Run, target: Target) -> Bool {
   keeps_rolling(run, target)
     and target.deadline <= run.road.seconds
-    and every track in run.tracks { track[target.deadline].position >= target.summit }
+    and has_everyone_reached(run, target.summit, target.deadline)
 }
 
 pub fn judge(run: Run, target: Target) -> Verdict {
@@ -36,6 +40,12 @@ pub fn judge(run: Run, target: Target) -> Verdict {
 
 // Where the lowest speed of the whole run is first reached, by the driver nearest the front.
 pub fn slowest_spot(run: Run) -> Spot {
+  claim every track in run.tracks {
+    every state in track {
+      causes.is_in(run, result) and causes.recorded_at(run, result).speed <= state.speed
+    }
+  }
+
   var slowest = Spot { driver: 0, second: 0 }
   for driver, track in run.tracks {
     second = track.find_min_by(state => state.speed) else panic("a track is never empty")
@@ -54,5 +64,22 @@ pub fn stopped_count(run: Run) -> Size {
 
 // The second at which the last vehicle reaches the summit, if it does before the run ends.
 pub fn finish_time(run: Run, summit: Int) -> Size? {
+  // That's the first second at which everyone has reached it. An empty road has no last vehicle.
+  claim if result is some(second) {
+    second <= run.road.seconds and has_everyone_reached(run, summit, second)
+  }
+
+  claim every second in 0..(result else (run.road.seconds + 1)) {
+    run.tracks.is_empty() or not has_everyone_reached(run, summit, second)
+  }
+
+  prove every second in 0..=run.road.seconds {
+    every driver in 0..run.tracks.size - 1 {
+      run.tracks[run.tracks.size - 1][second].position < run.tracks[driver][second].position
+    }
+  } by {
+    traffic.vehicles_keep_their_order(run, driver, run.tracks.size - 1, second)
+  }
+
   (try run.tracks.last()).find_where(state => state.position >= summit)
 }

@@ -21,6 +21,9 @@ pub type Run {
   claim @tracks.size == @road.vehicles.size
   claim every track in @tracks { track.size == @road.seconds + 1 }
 
+  // Everyone begins by cruising.
+  claim every track in @tracks { track[0].speed == cruising_speed and track[0].cause is none }
+
   // No vehicle ever overlaps the one ahead.
   claim every driver in 1..@tracks.size {
     every second in 0..=@road.seconds {
@@ -138,6 +141,7 @@ fn drive(road: Road, advice: Advice?, driver: Size, leader: [State]) -> Track {
   }
 
   claim result.size == road.seconds + 1 and result[0].speed == cruising_speed
+  claim result[0].cause is none
   claim is_possible(road.vehicles[driver].kind, result)
   claim is_explained(road, advice, driver, result)
   claim is_driven(road, advice, driver, leader, result)
@@ -180,6 +184,17 @@ pub fn Run.plan(self, advice: Advice) -> Track {
   var track: Track = [@tracks[advice.driver][advice.start]]
   for second in 0..advice.seconds { track.push(driving.step(kind, track[second], scene)) }
   track
+}
+
+// No vehicle overlaps any that's ahead of it, so nobody overtakes either.
+pub proof fn vehicles_keep_their_order(run: Run, front: Size, back: Size, second: Size) {
+  require front < back < run.tracks.size, second <= run.road.seconds
+  decreases back
+
+  claim run.tracks[back][second].position
+    < run.tracks[front][second].position - run.road.vehicles[front].kind.length
+
+  if front < back - 1 { vehicles_keep_their_order(run, front, back - 1, second) }
 }
 
 // What this driver faces at this second. It's written apart from the code that makes scenes, so
