@@ -56,10 +56,7 @@ fn scene_with_only(cause: Cause, run: Run, spot: Spot) -> Scene {
   }
 }
 
-test "the recorded cause would have slowed the driver just as much by itself" {
-  level = levels.all[each(0..levels.all.size)]
-  late = Advice { ..level.solution, start: level.solution.start + 35 }
-  run = Run.new(level.road, each(none, level.solution, late))
+fn expect_each_cause_to_be_enough(run: Run) {
   for driver, track in run.tracks {
     for second, state in track {
       scene = scene_with_only(state.cause else continue, run, Spot { driver, second })
@@ -67,4 +64,26 @@ test "the recorded cause would have slowed the driver just as much by itself" {
         == state.speed
     }
   }
+}
+
+test "the recorded cause would have slowed the driver just as much by itself" {
+  level = levels.all[each(0..levels.all.size)]
+  late = Advice { ..level.solution, start: level.solution.start + 35 }
+  expect_each_cause_to_be_enough(Run.new(level.road, each(none, level.solution, late)))
+}
+
+// The proofs suppose that a run can be worked out, so this tries odd ones: an empty road, a bump
+// that's under the line as it starts, and a call to nobody, to stop dead or that comes too late.
+test "any small road can be run, and each cause on it is enough by itself" (
+  line: List<(Kind, u8)>,
+  bump: i8,
+  driver: u8,
+  start: u8,
+  speed: Speed,
+  seconds: u8,
+) {
+  vehicles = line.map(((kind, spare_gap)) => Vehicle { kind, spare_gap })
+  road = Road { vehicles, start: 0, bump: Int(bump) * 100, seconds: 120 }
+  call = Advice { driver: Int(driver) % (line.size + 1), start, speed, seconds }
+  expect_each_cause_to_be_enough(Run.new(road, call))
 }
