@@ -150,6 +150,18 @@ test "every level can be won from the keyboard" {
   expect player.game.has_won_every_level()
 }
 
+test "the README's walkthrough earns both marks on the first level, and none on the next" {
+  var player = Player.new()
+  player.press("T")
+  player.wait(100)
+  player.press("r{home}{down}{down}>>>>>>")
+  expect player.screen().contains("#4 Dolly, at 0:00 ease off to 40 mph for 50 seconds")
+  player.press("\r\r")
+  expect player.screen().contains("[x] cause found [x] jam dissolved")
+  player.press("n\r")
+  expect player.screen().contains("[ ] cause found [ ] jam dissolved")
+}
+
 test "a replay plays from the start, and only then gives its result" {
   var player = Player.new()
   player.call(levels.all[0].solution)

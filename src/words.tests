@@ -1,0 +1,73 @@
+import ./driving { mph }
+
+// The first level, just after the replay of this call.
+fn after_replay(call: Advice) -> Game {
+  var game = Game.new()
+  game.go_to(call.driver, call.start)
+  game.open_radio()
+  game.adjust_draft((call.speed - 40 * mph) / (5 * mph), (call.seconds - 20) / 5)
+  game.send_call()
+  game.finish_replay()
+  expect game.run().advice == call
+  game
+}
+
+fn Game.go_to(edit self, driver: Int, second: Int) {
+  @move_driver(driver - @cursor.driver)
+  @move_time(second - @cursor.second)
+}
+
+fn Game.trace_all(edit self) {
+  @follow_to_origin()
+  while @motion == :tracing { @tick() }
+}
+
+test "every braking step is told with its own cause, and no other step is" {
+  var game = after_replay(Advice { driver: 3, start: 10, speed: 40 * mph, seconds: 5 })
+  var told = Set<Cause>()
+  for driver, track in copy game.run().tracks {
+    for second, state in track {
+      game.go_to(driver, second)
+      line = story(game)
+      expect line.starts_with("Slowed") == (second > 0 and state.speed < track[second - 1].speed)
+
+      cause = state.cause else continue
+      told.add(cause)
+
+      // Drivers are numbered from 1 on the screen, so this is the number of the one ahead.
+      expect line.contains("because #{driver} ") == (cause == :vehicle_ahead)
+      expect line.contains("speed bump") == (cause == :bump)
+      expect line.contains("on the radio") == (cause == :advice)
+    }
+  }
+
+  expect told == Set.of(Cause.all)
+}
+
+test "a call that's too heavy misses the deadline, and its wave is traced to it" {
+  var game = after_replay(Advice { driver: 2, start: 0, speed: 10 * mph, seconds: 120 })
+  expect outcome(game) == "Replay: slowest 6 mph, all over the summit by 4:00"
+  expect coaching(game) == "Everyone kept rolling, but too slowly. Press r, and ask for less."
+
+  game.trace_all()
+  expect story(game) == "Slowed from 55 mph to 10 mph, as you asked on the radio."
+  expect coaching(game) == "This wave began with your own call. Press r to change it."
+  expect game.known_bump() is none and not game.progress().has_found_cause
+}
+
+test "a call that's too late leaves the jam, whose cause can be found on the replay" {
+  var game = after_replay(Advice { driver: 3, start: 60, speed: 40 * mph, seconds: 45 })
+  expect outcome(game) == "Replay: 11 brought to a stop, all over the summit by 3:47"
+
+  game.trace_all()
+  expect story(game) == "Slowed from 55 mph to 30 mph, to nurse the load over a speed bump."
+  expect coaching(game).starts_with("This wave began at the bump, in spite of your call.")
+  expect game.progress().has_found_cause
+}
+
+test "a replay that's a second past the deadline on the screen doesn't win" {
+  game = after_replay(Advice { driver: 0, start: 0, speed: 20 * mph, seconds: 120 })
+  expect target_line(game.level().target) == "nobody under 5 mph, all over the summit by 3:30"
+  expect outcome(game) == "Replay: slowest 5 mph, all over the summit by 3:31"
+  expect not game.progress().has_won
+}
