@@ -25,11 +25,13 @@
   the tightest is the cause, and a tie goes to the vehicle ahead, and then to the bump.
 - Tracing goes to the latest braking of the vehicle ahead, so it follows the bottom of the wave.
 - The bump isn't drawn until a trail has reached it. The cause counts as found only if someone on
-  that trail stopped. You can win a level without finding it.
+  that trail stopped, in the original or in a replay. You can win a level without finding it.
+- A delicate load that's gaining speed can reach the bump 0.1 mph above its load's speed.
 - A call asks for 10 to 50 mph, for 5 to 120 seconds, each in steps of 5. A new call replaces the
   last one, and you may try as often as you like.
 - Some drivers have no radio, and on some levels the radio doesn't work at first.
 - The target speed applies to the whole run, even before the foot of the climb and past the summit.
 - Speeds are shown rounded down. When lines would run together, the chart draws only some of them,
   but colors each cell by the slowest of all the vehicles in it.
-- Every level is open from the start. Leaving one drops its call, and nothing is saved on quitting.
+- Every level is open from the start. Leaving one drops its call but keeps its marks, and nothing is
+  saved on quitting.

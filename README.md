@@ -29,25 +29,57 @@ To win the first level, press Enter, and then `T`, and watch the trail reach the
 `r`, Home and ↓ twice to call #4 Dolly at 0:00. Press `>` six times, for 50 seconds, and then Enter.
 
 ## What's proved
-These hold for any line of vehicles and any call, and not just for the five levels.
-- No vehicle ever overlaps the one ahead.
+Of the traffic, for any line of vehicles and any call, and not just for the five levels:
+- No vehicle ever overlaps or passes another.
 - Each vehicle moves by its speed, and never gains more speed in a second than its kind can, or
-  loses more than 8 mph.
-- Every step that loses speed records a cause, and no other step does. The bump is only blamed by a
-  delicate load that hasn't cleared it, the radio only by the called driver during the call, and the
-  vehicle ahead only if it had braked earlier.
-- The chain of causes from any braking step goes forward one driver at a time and back in time, and
-  always ends at the bump or at your call.
+  loses more than the brakes can take off.
+- Every step that loses speed records a cause, and no other step does.
+- That cause is what set the speed. The vehicle ahead, the bump and your call can each put a limit
+  on a driver, who slows to the tightest, or as near to it as the brakes allow. That one is the
+  cause, and a tie goes to the vehicle ahead, and then to the bump.
+- The vehicle ahead is only blamed while it's slower or too close, or while the driver is still
+  overreacting to it. It also has to have braked since it was last leaving them undisturbed.
+- The bump is only blamed by a delicate load that's within a tenth of a mile of it and hasn't
+  cleared it, and the radio only by the called driver during the call.
+- While a call lasts, its driver loses at least half a mile an hour each second until they're down
+  to its speed, and doesn't go back above it.
+- A delicate load that starts at least a tenth of a mile back crosses the bump at its load's speed
+  or less, to within 0.1 mph.
+- A chain of causes begins at the driver's latest braking, goes from there to the latest earlier
+  braking of the vehicle ahead, and always ends at the bump or at your call.
 - Two runs on one road with the same call are identical. With different calls, they're identical
-  until a call starts, and ahead of the called drivers throughout. A replay uses the original's road.
+  until a call starts, and ahead of the called drivers throughout.
 - A run is judged to meet its target exactly when nobody ever drops below the target speed and
-  everyone has reached the summit by the deadline.
+  everyone has reached the summit by the deadline. Its lowest speed and the time at which everyone
+  is over the summit are worked out correctly.
+
+Of the game, for any moves in any order:
+- The original and the replay are both of the level's own road, and only the replay has a call.
+- A call is sent exactly when its driver has a radio that's in range, and is replayed as you drafted
+  it. It always asks for 10 to 50 mph, for 5 to 120 seconds, each in steps of 5.
+- A level is only marked as won by a replay of its own road that meets its own target, and finishing
+  such a replay does mark it.
+- A trail is always a chain of causes in the run that's on the chart. The bump only counts as seen
+  once you've followed a trail all the way to it, and the cause is only marked as found if someone
+  on that trail stopped.
+- A game begins with no marks, and no move takes one away.
+
+### Where the proofs stop
+- They're about calls that return. The prover lists one assumption, that `first_state`, `next_state`
+  and `limit_from` do, since claims call them. The simulation makes those same calls, so one that
+  overflowed would panic, and there would be no run to be wrong about.
+- The claims take the vehicles' lengths and abilities, and the formulas for the three limits, from
+  src/driving.stet. Beyond what's listed above, they don't say that those are the right ones.
+- They end at the game's state. Nothing is proved of what a key does or what the screen shows.
 
 ## What's only tested
-- Each level opens on a standstill that began at the bump, and has a call that meets its target and
-  can be made from the keyboard.
-- On each level, a recorded cause would have slowed the driver just as much by itself.
-- The chart, the words and the keys, including that a level is only marked as won after a replay
-  that meets its target.
+- Each level opens on a standstill that began at the bump, starts a tenth of a mile or more before
+  the bump, and has a call that meets its target and can be made from the keyboard.
+- A recorded cause would have slowed the driver just as much with the others taken away, on each
+  level and on generated roads.
+- Drivers regain speed once nothing holds them back, and a slowdown deepens along the line.
+- Tracing does reach the end of a trail and find the cause, and a replay does play to its finish.
+- The chart, the words and the keys, including that the sentence about a braking step names its
+  recorded cause, and the count of vehicles that stopped.
 
 Indexes and arithmetic that aren't proved safe are checked as the game runs.
