@@ -71,3 +71,14 @@ test "a replay that's a second past the deadline on the screen doesn't win" {
   expect outcome(game) == "Replay: slowest 5 mph, all over the summit by 3:31"
   expect not game.progress().has_won
 }
+
+// The wave has already brought #4 down to 25.1 mph when this call takes off the last tenth.
+const slight_call = Advice { driver: 3, start: 51, speed: 25 * mph, seconds: 5 }
+
+test "a call isn't credited with the braking that came just before it" {
+  var game = after_replay(slight_call)
+  game.go_to(3, 52)
+  expect story(game) == "Slowed from 55 mph to 25 mph, because #3 Otis had slowed ahead."
+  game.go_to(3, 53)
+  expect story(game) == "Slowed a little, as you asked on the radio."
+}
