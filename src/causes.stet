@@ -71,8 +71,23 @@ pub fn chain_from(run: Run, spot: Spot) -> List<Spot> {
   chain
 }
 
+// Whether the driver braked for this spot's cause in every second after `since`, and not in that
+// one.
+spec fn has_braked_since(run: Run, spot: Spot, since: Int) -> Bool {
+  track = run.tracks[spot.driver]
+  track[since].cause != track[spot.second].cause
+    and every second in since + 1..=spot.second { track[second].cause == track[spot.second].cause }
+}
+
 // How fast the driver was going before the unbroken stretch of braking that leads up to this spot.
 pub fn speed_before_braking(run: Run, spot: Spot) -> Speed {
+  require state_at(run, spot).cause is not none
+
+  // A cause answers for all of the speed that it took off, and for none that another one did.
+  claim any since in 0..spot.second {
+    has_braked_since(run, spot, since) and result == run.tracks[spot.driver][since].speed
+  }
+
   so_far = run.tracks[spot.driver][..spot.second + 1]
   (so_far.last_where(state => state.cause is none) else panic("nobody starts by braking")).speed
 }

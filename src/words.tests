@@ -1,8 +1,9 @@
 import ./driving { mph }
+import ./levels
 
-// The first level, just after the replay of this call.
-fn after_replay(call: Advice) -> Game {
-  var game = Game.new()
+// A level, just after the replay of this call.
+fn after_replay(call: Advice, level_index: Size = 0) -> Game {
+  var game = Game.new(level_index)
   game.go_to(call.driver, call.start)
   game.open_radio()
   game.adjust_draft((call.speed - 40 * mph) / (5 * mph), (call.seconds - 20) / 5)
@@ -81,4 +82,42 @@ test "a call isn't credited with the braking that came just before it" {
   expect story(game) == "Slowed from 55 mph to 25 mph, because #3 Otis had slowed ahead."
   game.go_to(3, 53)
   expect story(game) == "Slowed a little, as you asked on the radio."
+}
+
+// Picks any call that's made within 20 seconds of the wave reaching its driver, on any level.
+data CloseCall { level: u8, driver: u8, start: u8, speed: u8, seconds: u8 }
+
+fn CloseCall.replayed(self) -> Game {
+  level_index = @level % levels.all.size
+  original = Game.new(level_index)
+  vehicles = original.level().road.vehicles
+  radios = List.filled_by(vehicles.size, at => at).filter(at => vehicles[at].has_radio)
+  driver = radios[@driver % radios.size]
+  wave = original.run().tracks[driver].find_where(state => state.cause is not none) else 20
+  call = Advice {
+    driver,
+    start: max(wave - 20 + Int(@start) % 41, original.level().radio_from),
+    speed: (10 + Int(@speed) % 9 * 5) * mph,
+    seconds: 5 + Int(@seconds) % 24 * 5,
+  }
+
+  after_replay(call, level_index)
+}
+
+test "the speed that a sentence says was lost is what its own cause took off" (call: CloseCall) {
+  set_time_limit(120s)
+  var game = call.replayed(), lost = 0
+  driver = game.run().advice?.driver else panic("there's no call")
+  track = copy game.run().tracks[driver]
+  for second in 1..track.size {
+    (before, now) = (track[second - 1], track[second])
+    if now.cause != before.cause { lost = 0 }
+    lost += before.speed - now.speed
+    if now.cause is none { continue }
+
+    game.go_to(driver, second)
+    from = units.speed(now.speed + lost)
+    is_slight = from == units.speed(now.speed)
+    expect story(game).starts_with(if is_slight { "Slowed a little" } else { "Slowed from {from}" })
+  }
 }
