@@ -79,7 +79,7 @@ spec fn has_braked_since(run: Run, spot: Spot, since: Int) -> Bool {
     and every second in since + 1..=spot.second { track[second].cause == track[spot.second].cause }
 }
 
-// How fast the driver was going before the unbroken stretch of braking that leads up to this spot.
+// How fast the driver was going when they began to brake for this spot's cause.
 pub fn speed_before_braking(run: Run, spot: Spot) -> Speed {
   require state_at(run, spot).cause is not none
 
@@ -88,6 +88,7 @@ pub fn speed_before_braking(run: Run, spot: Spot) -> Speed {
     has_braked_since(run, spot, since) and result == run.tracks[spot.driver][since].speed
   }
 
+  cause = state_at(run, spot).cause
   so_far = run.tracks[spot.driver][..spot.second + 1]
-  (so_far.last_where(state => state.cause is none) else panic("nobody starts by braking")).speed
+  (so_far.last_where(state => state.cause != cause) else panic("nobody starts by braking")).speed
 }
