@@ -121,3 +121,12 @@ test "the speed that a sentence says was lost is what its own cause took off" (c
     expect story(game).starts_with(if is_slight { "Slowed a little" } else { "Slowed from {from}" })
   }
 }
+
+test "a jam that a call barely touched is traced through the call, to the bump" {
+  var game = after_replay(slight_call)
+  expect outcome(game) == "Replay: 11 brought to a stop, all over the summit by 3:47"
+
+  game.trace_all()
+  expect story(game) == "Slowed from 55 mph to 30 mph, to nurse the load over a speed bump."
+  expect coaching(game).starts_with("This wave began at the bump")
+}
