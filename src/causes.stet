@@ -1,5 +1,5 @@
 // Following a driver's braking back to what began it.
-import ./driving { Speed, State }
+import ./driving { Speed, State, cruising_speed }
 import ./traffic { Run }
 
 // One driver at one second, which is a point on the chart.
@@ -28,6 +28,26 @@ spec fn is_latest_braking(run: Run, braking: Spot, driver: Int, until: Int) -> B
     and every second in braking.second + 1..=until { run.tracks[driver][second].cause is none }
 }
 
+// Whether the driver braked for this spot's cause in every second after `since`, and not in that
+// one.
+spec fn has_braked_since(run: Run, spot: Spot, since: Int) -> Bool {
+  track = run.tracks[spot.driver]
+  track[since].cause != track[spot.second].cause
+    and every second in since + 1..=spot.second { track[second].cause == track[spot.second].cause }
+}
+
+// Whether a wave may be said to begin at this braking step. The bump sets a speed of its own, but
+// the call only takes a little off each second. So a call is the origin only if it took off at
+// least half of what the driver is short of cruising.
+spec fn is_origin(run: Run, spot: Spot) -> Bool {
+  now = recorded_at(run, spot)
+  now.cause == :bump
+    or (now.cause == :advice and any since in 0..spot.second {
+      has_braked_since(run, spot, since)
+        and 2 * (run.tracks[spot.driver][since].speed - now.speed) >= cruising_speed - now.speed
+    })
+}
+
 // Whether `prompt` is the latest braking that the driver at `braking` could have seen ahead.
 spec fn is_prompted_by(run: Run, braking: Spot, prompt: Spot) -> Bool {
   recorded_at(run, braking).cause == :vehicle_ahead
@@ -35,13 +55,13 @@ spec fn is_prompted_by(run: Run, braking: Spot, prompt: Spot) -> Bool {
 }
 
 // Whether each link is a braking step of this run that the next one prompted. A chain never breaks
-// off before it reaches the bump or the player's own call.
+// off before it reaches its origin.
 pub spec fn is_chain(run: Run, links: [Spot]) -> Bool {
   (every link in links {
     is_in(run, link) and recorded_at(run, link).cause is not none
   })
     and (every at in 1..links.size { is_prompted_by(run, links[at - 1], links[at]) })
-    and if links.last() is some(origin) { recorded_at(run, origin).cause is some(:bump | :advice) }
+    and if links.last() is some(origin) { is_origin(run, origin) }
 }
 
 // Returns this driver's latest braking step, then the one ahead that prompted it, and so on. It's
@@ -69,14 +89,6 @@ pub fn chain_from(run: Run, spot: Spot) -> List<Spot> {
   }
 
   chain
-}
-
-// Whether the driver braked for this spot's cause in every second after `since`, and not in that
-// one.
-spec fn has_braked_since(run: Run, spot: Spot, since: Int) -> Bool {
-  track = run.tracks[spot.driver]
-  track[since].cause != track[spot.second].cause
-    and every second in since + 1..=spot.second { track[second].cause == track[spot.second].cause }
 }
 
 // How fast the driver was going when they began to brake for this spot's cause.

@@ -87,3 +87,37 @@ test "any small road can be run, and each cause on it is enough by itself" (
   call = Advice { driver: Int(driver) % (line.size + 1), start, speed, seconds }
   expect_each_cause_to_be_enough(Run.new(road, call))
 }
+
+// These calls catch each driver at each moment of the wave, and ask for just less than it does.
+test "a stop that comes at the same time and place with no call is never traced to the call" {
+  set_time_limit(120s)
+  road = levels.all[each(0..4)].road
+  original = Run.new(road, none)
+  for driver, track in original.tracks {
+    wave = track.find_where(state => state.cause is not none) else continue
+    lowest = track.map(state => state.speed).min() else panic("a track is never empty")
+    if lowest <= levels.slowest_call { continue }
+
+    speed = (lowest - 1) / levels.speed_step * levels.speed_step
+    for start in wave..wave + 30 {
+      replay = Run.new(road, Advice { driver, start, speed, seconds: 5 })
+      for stop in stops(replay) {
+        if state_at(replay, stop) != state_at(original, stop) { continue }
+        origin = chain_from(replay, stop).last() else panic("it stopped without braking")
+        expect state_at(replay, origin).cause == :bump
+      }
+    }
+  }
+}
+
+// Each braking step that ends in a standstill.
+fn stops(run: Run) -> List<Spot> {
+  var spots = List<Spot>()
+  for driver, track in run.tracks {
+    for second, state in track {
+      if state.speed == 0 and state.cause is not none { spots.push(Spot { driver, second }) }
+    }
+  }
+
+  spots
+}
