@@ -47,6 +47,8 @@ Of the traffic, for any line of vehicles and any call, and not just for the five
   or less, to within 0.1 mph.
 - A chain of causes begins at the driver's latest braking, goes from there to the latest earlier
   braking of the vehicle ahead, and always ends at the bump or at your call.
+- It only ends at your call if the call took off at least half of the speed that its driver is short
+  of cruising. Otherwise it goes on to what had slowed that driver before.
 - Two runs on one road with the same call are identical. With different calls, they're identical
   until a call starts, and ahead of the called drivers throughout.
 - A run is judged to meet its target exactly when nobody ever drops below the target speed and
@@ -60,8 +62,8 @@ Of the game, for any moves in any order:
 - A level is only marked as won by a replay of its own road that meets its own target, and finishing
   such a replay does mark it.
 - A trail is always a chain of causes in the run that's on the chart. The bump only counts as seen
-  once you've followed a trail all the way to it, and the cause is only marked as found if someone
-  on that trail stopped.
+  once you've followed a trail all the way to it, and the cause is only marked as found if that trail
+  has a stop on it and doesn't pass through your call.
 - A game begins with no marks, and no move takes one away.
 
 ### Where the proofs stop
@@ -78,8 +80,9 @@ Of the game, for any moves in any order:
 - A recorded cause would have slowed the driver just as much with the others taken away, on each
   level and on generated roads.
 - Drivers regain speed once nothing holds them back, and a slowdown deepens along the line.
+- A stop that comes at the same time and place with no call isn't traced to your call.
 - Tracing does reach the end of a trail and find the cause, and a replay does play to its finish.
 - The chart, the words and the keys, including that the sentence about a braking step names its
-  recorded cause, and the count of vehicles that stopped.
+  recorded cause and the speed which that cause took off, and the count of vehicles that stopped.
 
 Indexes and arithmetic that aren't proved safe are checked as the game runs.

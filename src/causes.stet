@@ -1,5 +1,5 @@
 // Following a driver's braking back to what began it.
-import ./driving { Speed, State, cruising_speed }
+import ./driving { State, cruising_speed }
 import ./traffic { Run }
 
 // One driver at one second, which is a point on the chart.
@@ -36,22 +36,31 @@ spec fn has_braked_since(run: Run, spot: Spot, since: Int) -> Bool {
     and every second in since + 1..=spot.second { track[second].cause == track[spot.second].cause }
 }
 
+spec fn taken_off_by_call(track: [State], until: Int) -> Int {
+  range_list(1, until + 1).sum(second => {
+    if track[second].cause == :advice { track[second - 1].speed - track[second].speed } else { 0 }
+  })
+}
+
 // Whether a wave may be said to begin at this braking step. The bump sets a speed of its own, but
-// the call only takes a little off each second. So a call is the origin only if it took off at
+// the call only takes a little off each second. So a call is the origin only if it has taken off at
 // least half of what the driver is short of cruising.
 spec fn is_origin(run: Run, spot: Spot) -> Bool {
   now = recorded_at(run, spot)
-  now.cause == :bump
-    or (now.cause == :advice and any since in 0..spot.second {
-      has_braked_since(run, spot, since)
-        and 2 * (run.tracks[spot.driver][since].speed - now.speed) >= cruising_speed - now.speed
-    })
+  by_call = taken_off_by_call(run.tracks[spot.driver], spot.second)
+  now.cause == :bump or (now.cause == :advice and 2 * by_call >= cruising_speed - now.speed)
 }
 
-// Whether `prompt` is the latest braking that the driver at `braking` could have seen ahead.
+// Whether `prompt` is the latest braking that the driver at `braking` could have seen ahead. Where
+// a call only added to a slowdown, it's their own latest braking before the call took over.
 spec fn is_prompted_by(run: Run, braking: Spot, prompt: Spot) -> Bool {
-  recorded_at(run, braking).cause == :vehicle_ahead
-    and is_latest_braking(run, prompt, braking.driver - 1, braking.second - 1)
+  if recorded_at(run, braking).cause == :vehicle_ahead {
+    return is_latest_braking(run, prompt, braking.driver - 1, braking.second - 1)
+  }
+
+  not is_origin(run, braking) and any since in 0..braking.second {
+    has_braked_since(run, braking, since) and is_latest_braking(run, prompt, braking.driver, since)
+  }
 }
 
 // Whether each link is a braking step of this run that the next one prompted. A chain never breaks
@@ -64,8 +73,8 @@ pub spec fn is_chain(run: Run, links: [Spot]) -> Bool {
     and if links.last() is some(origin) { is_origin(run, origin) }
 }
 
-// Returns this driver's latest braking step, then the one ahead that prompted it, and so on. It's
-// empty if the driver hasn't braked yet.
+// Returns this driver's latest braking step, then the one that prompted it, and so on. It's empty
+// if the driver hasn't braked yet.
 pub fn chain_from(run: Run, spot: Spot) -> List<Spot> {
   require spot.driver < run.tracks.size and spot.second <= run.road.seconds
 
@@ -79,28 +88,75 @@ pub fn chain_from(run: Run, spot: Spot) -> List<Spot> {
 
   var link = last_braking(run, spot) else return []
   var chain: List<Spot> = [link]
-  while state_at(run, link).cause == :vehicle_ahead {
+  while prompt_of(run, link) is some(prompt) {
     invariant chain.last() == link
-    decreases link.driver
+    decreases link.second
 
-    seen = Spot { driver: link.driver - 1, second: link.second - 1 }
-    link = last_braking(run, seen) else never
+    link = prompt
     chain.push(link)
   }
 
   chain
 }
 
-// How fast the driver was going when they began to brake for this spot's cause.
-pub fn speed_before_braking(run: Run, spot: Spot) -> Speed {
+// The braking step that prompted this one, or none if the wave began here.
+fn prompt_of(run: Run, braking: Spot) -> Spot? {
+  proved require is_in(run, braking) and recorded_at(run, braking).cause is not none
+
+  claim (result is none) == is_origin(run, braking)
+  claim if result is some(prompt) {
+    is_in(run, prompt) and prompt.second < braking.second and is_prompted_by(run, braking, prompt)
+  }
+
+  now = state_at(run, braking)
+  earlier = match now.cause else never {
+    :vehicle_ahead => Spot { driver: braking.driver - 1, second: braking.second - 1 }
+    :bump => return none
+    :advice if 2 * speed_lost_to_call(run, braking) >= cruising_speed - now.speed => return none
+    :advice => before_braking(run, braking)
+  }
+
+  proof a_call_alone_is_the_origin(run, braking.driver, braking.second)
+  last_braking(run, earlier)
+}
+
+// How much speed the call has taken off this driver so far.
+fn speed_lost_to_call(run: Run, spot: Spot) -> Int {
+  claim result == taken_off_by_call(run.tracks[spot.driver], spot.second)
+
+  track = run.tracks[spot.driver]
+  var lost = 0
+  for second in 1..spot.second + 1 {
+    if track[second].cause == :advice { lost += track[second - 1].speed - track[second].speed }
+  }
+
+  lost
+}
+
+// Until a driver brakes for something else, the call accounts for all of the speed that they've
+// lost.
+proof fn a_call_alone_is_the_origin(run: Run, driver: Size, second: Size) {
+  require driver < run.tracks.size, second <= run.road.seconds
+  decreases second
+
+  spec track = run.tracks[driver]
+  claim taken_off_by_call(track, second) >= cruising_speed - track[second].speed
+    or any earlier in 0..=second { track[earlier].cause is some(:vehicle_ahead | :bump) }
+
+  if second > 0 { a_call_alone_is_the_origin(run, driver, second - 1) }
+}
+
+// The last moment before the driver began to brake for this spot's cause.
+pub fn before_braking(run: Run, spot: Spot) -> Spot {
   require state_at(run, spot).cause is not none
 
   // A cause answers for all of the speed that it took off, and for none that another one did.
-  claim any since in 0..spot.second {
-    has_braked_since(run, spot, since) and result == run.tracks[spot.driver][since].speed
-  }
+  claim result.driver == spot.driver and result.second < spot.second
+  claim has_braked_since(run, spot, result.second)
 
   cause = state_at(run, spot).cause
   so_far = run.tracks[spot.driver][..spot.second + 1]
-  (so_far.last_where(state => state.cause != cause) else panic("nobody starts by braking")).speed
+  second =
+    so_far.find_last_where(state => state.cause != cause) else panic("nobody starts by braking")
+  Spot { ..spot, second }
 }

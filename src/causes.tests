@@ -1,4 +1,4 @@
-import ./driving { Ahead, Cause, Kind, Scene, mile, mph }
+import ./driving { Ahead, Cause, Kind, Scene, Speed, mile, mph }
 import ./levels
 import ./traffic { Advice, Road, Vehicle }
 
@@ -18,7 +18,7 @@ test "a standstill leads back through every driver to the egg truck at the bump"
 
   origin = chain[20]
   expect state_at(run, origin).cause == :bump and state_at(run, origin).speed == 30 * mph
-  expect speed_before_braking(run, origin) == 55 * mph
+  expect state_at(run, before_braking(run, origin)).speed == 55 * mph
 }
 
 test "a driver who hasn't braked has no chain" {
@@ -120,4 +120,25 @@ fn stops(run: Run) -> List<Spot> {
   }
 
   spots
+}
+
+test "a call is the origin from when it has taken off half of the speed that's been lost" {
+  // The bump takes this truck from 55 to 30 mph, and the call then takes off 0.7 mph a second.
+  road = Road { ..convoy(), vehicles: [Vehicle { kind: :eggs }] }
+  start = Run.new(road, none).tracks[0].find_where(state => state.speed == 30 * mph)
+    else panic("it didn't slow for the bump")
+  run = Run.new(road, Advice { driver: 0, start, speed: 5 * mph, seconds: 60 })
+
+  (just_under, half) =
+    (Spot { driver: 0, second: start + 35 }, Spot { driver: 0, second: start + 36 })
+  expect state_at(run, just_under).speed == 55 and state_at(run, half).speed == 50
+  expect chain_from(run, just_under) == [just_under, Spot { driver: 0, second: start }]
+  expect chain_from(run, half) == [half]
+}
+
+test "a heavy call is still the origin if the wave interrupts it for a moment" {
+  run = Run.new(levels.all[2].road, Advice { driver: 2, start: 18, speed: 15 * mph, seconds: 120 })
+  origin = chain_from(run, stops(run)[0]).last() else panic("it stopped without braking")
+  expect origin.driver == 2 and state_at(run, origin).cause == :advice
+  expect state_at(run, before_braking(run, origin)).cause == :vehicle_ahead
 }

@@ -80,7 +80,7 @@ pub type Game {
   }
 
   // The bump is only revealed by following a trail all the way to it, and that only finds the cause
-  // if someone on the trail stopped.
+  // if the trail has a stop on it, and doesn't pass through the player's call.
   claim every method {
     run = charted(@original, @replay, @draft)
     every index, progress in @progress_by_level {
@@ -90,7 +90,7 @@ pub type Game {
         index == @level_index
           and @trail is some(trail)
           and is_at_bump(run, trail, @cursor)
-          and if is_newly_found { has_stop(run, trail) }
+          and if is_newly_found { explains_a_stop(run, trail) }
       }
     }
   }
@@ -114,10 +114,14 @@ spec fn is_at_bump(run: Run, trail: Trail, cursor: Spot) -> Bool {
     and causes.recorded_at(run, cursor).cause == :bump
 }
 
-spec fn has_stop(run: Run, trail: Trail) -> Bool {
-  any link in trail.links {
+// Whether one link of the trail is a stop, and none is braking for the call.
+spec fn explains_a_stop(run: Run, trail: Trail) -> Bool {
+  (any link in trail.links {
     causes.is_in(run, link) and causes.recorded_at(run, link).speed == 0
-  }
+  })
+    and every link in trail.links {
+      causes.is_in(run, link) and causes.recorded_at(run, link).cause != :advice
+    }
 }
 
 pub fn Game.new(level_index: Size = 0) -> Game {
@@ -239,11 +243,15 @@ pub fn Game.standstill_on_trail(self) -> Spot? {
   (try @trail).links.first_where(link => causes.state_at(@run(), link).speed == 0)
 }
 
+pub fn Game.has_call_on_trail(self) -> Bool {
+  @trail is some(trail) and trail.links.any(link => causes.state_at(@run(), link).cause == :advice)
+}
+
 fn Game.go_to_link(edit self, at: Size) {
-  // Following a trail from a stop to the bump does find the cause.
+  // Following a trail from a stop to the bump does find the cause, unless the call is on it.
   claim if @trail is some(trail)
       and is_at_bump(@run(), trail, @cursor)
-      and has_stop(@run(), trail) {
+      and explains_a_stop(@run(), trail) {
     @progress_by_level[@level_index].has_found_cause
   }
 
@@ -253,7 +261,11 @@ fn Game.go_to_link(edit self, at: Size) {
   if @state().cause != :bump { return }
 
   @progress_by_level[@level_index].has_seen_bump = true
-  if @standstill_on_trail() is not none { @progress_by_level[@level_index].has_found_cause = true }
+
+  // A call can deepen a harmless wave into a standstill, and that one isn't the level's jam.
+  if @standstill_on_trail() is not none and not @has_call_on_trail() {
+    @progress_by_level[@level_index].has_found_cause = true
+  }
 }
 
 // Begins a call at the cursor, or reopens the last one so that it can be changed.

@@ -77,7 +77,8 @@ pub fn story(game: Game) -> Text {
 }
 
 fn braking(game: Game) -> Text {
-  from = units.speed(causes.speed_before_braking(game.run(), game.cursor))
+  before = causes.before_braking(game.run(), game.cursor)
+  from = units.speed(causes.state_at(game.run(), before).speed)
   to = if game.state().speed == 0 { "a stop" } else { units.speed(game.state().speed) }
   if from == to { "Slowed a little" } else { "Slowed from {from} to {to}" }
 }
@@ -95,11 +96,14 @@ pub fn coaching(game: Game) -> Text {
   if game.draft is not none { return radio_coaching(game) }
   if game.motion == :replaying and game.run().advice is some(call) { return radio_call(call) }
   if game.trail_at_cursor() is some(trail) {
-    if not trail.is_at_origin() {
-      return "Link {trail.at + 1}. Press t to see why that driver slowed, or T to follow it all."
+    if trail.is_at_origin() { return at_origin(game) }
+    question = if game.state().cause == :advice {
+      "they were slow already"
+    } else {
+      "that driver slowed"
     }
 
-    return at_origin(game)
+    return "Link {trail.at + 1}. Press t to see why {question}, or T to follow it all."
   }
 
   if game.run().advice is not none { return verdict_coaching(game) }
@@ -136,6 +140,10 @@ fn verdict_coaching(game: Game) -> Text {
 fn at_origin(game: Game) -> Text {
   if game.state().cause == :advice {
     return "This wave began with your own call. Press r to change it."
+  }
+
+  if game.has_call_on_trail() {
+    return "This wave began at the bump, and your call added to it. Press r to change it."
   }
 
   if game.run().advice is not none {

@@ -128,5 +128,24 @@ test "a jam that a call barely touched is traced through the call, to the bump" 
 
   game.trace_all()
   expect story(game) == "Slowed from 55 mph to 30 mph, to nurse the load over a speed bump."
-  expect coaching(game).starts_with("This wave began at the bump")
+  expect coaching(game)
+    == "This wave began at the bump, and your call added to it. Press r to change it."
+
+  game.retrace()
+  game.retrace()
+  expect game.cursor.driver == 3 and game.state().cause == :vehicle_ahead
+  game.retrace()
+  expect game.cursor.driver == 3 and game.state().cause == :advice
+  expect coaching(game)
+    == "Link 11. Press t to see why they were slow already, or T to follow it all."
+}
+
+test "deepening the Red Herring's harmless wave into a standstill doesn't find the cause" {
+  var game = after_replay(Advice { driver: 2, start: 26, speed: 15 * mph, seconds: 120 }, 2)
+  game.go_to(15, 120)
+  expect game.state().speed == 0
+
+  game.trace_all()
+  expect game.cursor.driver == 1 and coaching(game).contains("your call added to it")
+  expect game.known_bump() is not none and not game.progress().has_found_cause
 }
