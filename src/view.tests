@@ -295,3 +295,13 @@ test "canceling a changed call doesn't leave the original's trail on the replay"
   player.press("\rttr{escape}")
   player.check()
 }
+
+test "a trail from a driver who is about to stop doesn't say that nobody on it stopped" {
+  var player = Player.new()
+  expect player.game.state().speed == 0
+  player.press("[[T")
+  player.wait(100)
+  expect player.game.state().cause == :bump and not player.game.progress().has_found_cause
+  expect words.coaching(player.game)
+    == "This wave began here. To tie it to the jam, trace from a standstill."
+}
