@@ -149,3 +149,25 @@ test "deepening the Red Herring's harmless wave into a standstill doesn't find t
   expect game.cursor.driver == 1 and coaching(game).contains("your call added to it")
   expect game.known_bump() is not none and not game.progress().has_found_cause
 }
+
+test "what's said about stops at the end of a trail is true, wherever the trail began" {
+  set_time_limit(120s)
+  var game = Game.new(each(0..levels.all.size))
+  tracks = copy game.run().tracks
+  has_stopped = tracks.map(track => track.any(state => state.speed == 0))
+  for driver, track in tracks.first_items(32) {
+    for second, state in track {
+      if state.cause is none { continue }
+      game.go_to(driver, second)
+      game.trace_all()
+
+      line = coaching(game)
+      links = game.trail?.links else panic("there's no trail")
+      stopped = links.map(link => link.driver).filter(at => has_stopped[at])
+      expect line.contains("nobody on your trail stopped") == stopped.is_empty()
+      if line.starts_with("Found it!") {
+        expect stopped.any(at => line.contains("This stopped {driver_name(at)},"))
+      }
+    }
+  }
+}
