@@ -9,6 +9,8 @@
 - Who began a wave, if the call slows a driver whom the wave has already slowed? Here it's the call
   if that took off at least half of the speed they've lost. Otherwise the trail goes on to the bump,
   and the game says that the call added to the wave, even if the call alone would have caused a jam.
+- Should a trail from a driver who is braking, and only stops later, find the cause? Here it
+  doesn't, and the game asks for a trail from a standstill.
 
 ## Rules that must always hold
 1. No vehicle ever overlaps another.
@@ -27,8 +29,8 @@
 - Any loss of speed counts as braking, even without the pedal. If several things hold a driver back,
   the tightest is the cause, and a tie goes to the vehicle ahead, and then to the bump.
 - Tracing goes to the latest braking of the vehicle ahead, so it follows the bottom of the wave.
-- The bump isn't drawn until a trail has reached it. The cause counts as found only if someone on
-  that trail stopped, in the original or in a replay, and it doesn't pass through the call. You can
+- The bump isn't drawn until a trail has reached it. The cause counts as found only if a link of
+  that trail is a stop, in the original or in a replay, and none is braking for the call. You can
   win a level without finding it.
 - A delicate load that's gaining speed can reach the bump 0.1 mph above its load's speed.
 - A call asks for 10 to 50 mph, for 5 to 120 seconds, each in steps of 5. A new call replaces the

@@ -243,6 +243,13 @@ pub fn Game.standstill_on_trail(self) -> Spot? {
   (try @trail).links.first_where(link => causes.state_at(@run(), link).speed == 0)
 }
 
+// A trail that runs along the front of a wave has no standstill on it, even if its drivers go on to
+// stop.
+pub fn Game.does_anyone_on_trail_stop(self) -> Bool {
+  trail = @trail else return false
+  trail.links.any(link => @run().tracks[link.driver].any(state => state.speed == 0))
+}
+
 pub fn Game.has_call_on_trail(self) -> Bool {
   @trail is some(trail) and trail.links.any(link => causes.state_at(@run(), link).cause == :advice)
 }

@@ -150,8 +150,13 @@ fn at_origin(game: Game) -> Text {
     return "This wave began at the bump, in spite of your call. Press r to change it."
   }
 
-  stop = game.standstill_on_trail()
-    else return "This wave began here, but nobody on your trail stopped. Trace a standstill."
+  stop = game.standstill_on_trail() else {
+    if game.does_anyone_on_trail_stop() {
+      return "This wave began here. To tie it to the jam, trace from a standstill."
+    }
+
+    return "This wave began here, but nobody on your trail stopped. Trace a standstill."
+  }
 
   distance = game.state().position - causes.state_at(game.run(), stop).position
   time = units.clock(stop.second - game.cursor.second)
