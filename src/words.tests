@@ -171,3 +171,11 @@ test "what's said about stops at the end of a trail is true, wherever the trail 
     }
   }
 }
+
+test "a call that's late for being too slight isn't told to ask for less" {
+  slight = Advice { driver: 13, start: 60, speed: 40 * mph, seconds: 30 }
+  expect after_replay(Advice { ..slight, seconds: 25 }, 2).verdict() == :too_slow
+  expect after_replay(Advice { ..slight, seconds: 35 }, 2).verdict() == :dissolved
+  expect coaching(after_replay(slight, 2))
+    == "Everyone kept rolling, but missed the deadline. Press r to change your call."
+}
