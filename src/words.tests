@@ -179,3 +179,28 @@ test "a call that's late for being too slight isn't told to ask for less" {
   expect coaching(after_replay(slight, 2))
     == "Everyone kept rolling, but missed the deadline. Press r to change your call."
 }
+
+test "after a late finish, the player is only told to ask for less or more if that can win" {
+  set_time_limit(120s)
+  (level_index, driver, start) = each((0, 2, 0), (1, 10, 0), (2, 13, 60), (2, 14, 64), (3, 9, 30))
+  var wins = List<Advice>(), misses = List<(Advice, Text)>()
+  for speed in 10 * mph..=50 * mph by 5 * mph {
+    for seconds in 5..=120 by 5 {
+      call = Advice { driver, start, speed, seconds }
+      game = after_replay(call, level_index)
+      if game.verdict() == :dissolved { wins.push(call) }
+      if game.verdict() == :too_late { misses.push((call, coaching(game))) }
+    }
+  }
+
+  expect not misses.is_empty()
+  for (miss, line) in misses {
+    if line.contains("less") {
+      expect wins.any(win => win.speed >= miss.speed and win.seconds <= miss.seconds)
+    }
+
+    if line.contains("more") {
+      expect wins.any(win => win.speed <= miss.speed and win.seconds >= miss.seconds)
+    }
+  }
+}
