@@ -133,7 +133,8 @@ fn verdict_coaching(game: Game) -> Text {
       "Everyone keeps rolling, on every climb. That's a big ten-four!"
     :dissolved => "Everyone keeps rolling! Press n for the next level."
     :too_slow => "Someone got too slow. Press t to trace why, or r to change your call."
-    :too_late => "Everyone kept rolling, but too slowly. Press r, and ask for less."
+    // A call can be late by being too heavy, or by being too slight to soak up the whole wave.
+    :too_late => "Everyone kept rolling, but missed the deadline. Press r to change your call."
   }
 }
 

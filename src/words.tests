@@ -48,7 +48,8 @@ test "every braking step is told with its own cause, and no other step is" {
 test "a call that's too heavy misses the deadline, and its wave is traced to it" {
   var game = after_replay(Advice { driver: 2, start: 0, speed: 10 * mph, seconds: 120 })
   expect outcome(game) == "Replay: slowest 6 mph, all over the summit by 4:00"
-  expect coaching(game) == "Everyone kept rolling, but too slowly. Press r, and ask for less."
+  expect coaching(game)
+    == "Everyone kept rolling, but missed the deadline. Press r to change your call."
 
   game.trace_all()
   expect story(game) == "Slowed from 55 mph to 10 mph, as you asked on the radio."
