@@ -83,6 +83,7 @@ Of the game, for any moves in any order:
 - A stop that comes at the same time and place with no call isn't traced to your call.
 - Tracing does reach the end of a trail and find the cause, and a replay does play to its finish.
 - The chart, the words and the keys, including that the sentence about a braking step names its
-  recorded cause and the speed which that cause took off, and the count of vehicles that stopped.
+  recorded cause and the speed which that cause took off, what's said about stops at the end of a
+  trail, and the count of vehicles that stopped.
 
 Indexes and arithmetic that aren't proved safe are checked as the game runs.

@@ -196,6 +196,9 @@ test "after a late finish, the player is only told to ask for less or more if th
 
   expect not misses.is_empty()
   for (miss, line) in misses {
+    expect line.contains("missed the deadline")
+
+    // Today's line points neither way, so these only run if it's reworded.
     if line.contains("less") {
       expect wins.any(win => win.speed >= miss.speed and win.seconds <= miss.seconds)
     }
