@@ -62,8 +62,8 @@ Of the game, for any moves in any order:
 - A level is only marked as won by a replay of its own road that meets its own target, and finishing
   such a replay does mark it.
 - A trail is always a chain of causes in the run that's on the chart. The bump only counts as seen
-  once you've followed a trail all the way to it, and the cause is only marked as found if that trail
-  has a stop on it and doesn't pass through your call.
+  once you've followed a trail all the way to it, and the cause is only marked as found if that
+  trail has a stop on it and doesn't pass through your call.
 - A game begins with no marks, and no move takes one away.
 
 ### Where the proofs stop
@@ -80,7 +80,8 @@ Of the game, for any moves in any order:
 - A recorded cause would have slowed the driver just as much with the others taken away, on each
   level and on generated roads.
 - Drivers regain speed once nothing holds them back, and a slowdown deepens along the line.
-- A stop that comes at the same time and place with no call isn't traced to your call.
+- A stop that comes at the same time and place with no call isn't traced to your call. That's
+  tried with calls that barely slow their driver, on the first four levels.
 - Tracing does reach the end of a trail and find the cause, and a replay does play to its finish.
 - The chart, the words and the keys, including that the sentence about a braking step names its
   recorded cause and the speed which that cause took off, what's said about stops at the end of a
