@@ -1,16 +1,8 @@
 # Notes
 
 ## Open questions
-- Who slows for the speed bump? If everyone did, it would be a lasting bottleneck and not a brief
-  slowdown. So only trucks with a delicate load do.
-- What is a level's target? The spec says "everyone keeps rolling". Here that's a speed that nobody
-  may drop below, and a time by which everyone is over the summit, so that a call can't win by
-  making the whole road crawl.
-- Who began a wave, if the call slows a driver whom the wave has already slowed? Here it's the call
-  if that took off at least half of the speed they've lost. Otherwise the trail goes on to the bump,
-  and the game says that the call added to the wave, even if the call alone would have caused a jam.
-- Should a trail from a driver who is braking, and only stops later, find the cause? Here it
-  doesn't, and the game asks for a trail from a standstill.
+- Whose "next star" is offered after a call that's worse than the best? Here it's the level's: the
+  first star that the heading doesn't have yet. So with three stars, none is offered after any call.
 
 ## Rules that must always hold
 1. No vehicle ever overlaps another.
@@ -21,14 +13,23 @@
    the driver I called, and the same call always gives the same replay.
 6. Every level starts with a standstill, and can be won with one call that I can make.
 7. I win only if everyone really kept rolling and got over the summit in time.
+8. Every result, star and win that I'm shown is what that call really gives on that level, whatever
+   the saved file says.
+9. Nothing that I do in the game, including quitting and coming back, takes away a mark or a star
+   that was saved, or makes a level's best call worse.
+10. Every level has a three-star call that I can make from the keyboard.
 
 ## Other rules
+- Only trucks with a delicate load slow for the bump.
+- A target is a speed that nobody may drop below, and a time by which everyone is over the summit.
 - There's one lane, so nobody overtakes. Everyone cruises at 55 mph, and the climb has one grade.
 - A driver who brakes hard for the vehicle ahead keeps braking until they're 3 mph slower than it,
   and then needs a moment to find a gear. Easing off is gentle, but a deep one can start a new wave.
 - Any loss of speed counts as braking, even without the pedal. If several things hold a driver back,
   the tightest is the cause, and a tie goes to the vehicle ahead, and then to the bump.
 - Tracing goes to the latest braking of the vehicle ahead, so it follows the bottom of the wave.
+- A call began a wave if it took off at least half of the speed that its driver has lost. Otherwise
+  the trail goes on to the bump, and the game says that the call added to the wave.
 - The bump isn't drawn until a trail has reached it. The cause counts as found only if a link of
   that trail is a stop, in the original or in a replay, and none is braking for the call. You can
   win a level without finding it.
@@ -39,5 +40,18 @@
 - The target speed applies to the whole run, even before the foot of the climb and past the summit.
 - Speeds are shown rounded down. When lines would run together, the chart draws only some of them,
   but colors each cell by the slowest of all the vehicles in it.
-- Every level is open from the start. Leaving one drops its call but keeps its marks, and nothing is
-  saved on quitting.
+- Every level is open from the start. Leaving one drops its call but keeps its marks and logbook.
+- A call costs (55 minus its mph) times its seconds. A miss earns no stars, and a win earns one, or
+  two or three if it costs at most the level's figure for them.
+- A win beats a late call, which beats one that left someone too slow. Wins go by cost, and late
+  calls by summit time, with never last. The rest go by vehicles stopped, and then by slowest speed
+  in whole mph. A tie goes to the earlier entry.
+- A call is entered when its replay finishes or is skipped. One that's repeated, or put back on the
+  chart from the logbook, adds nothing and is never a new best.
+- Logbooks, marks, revealed bumps, hints taken and the current level are saved as they change.
+- A file is damaged if it holds anything that the game couldn't have saved, such as nothing at all,
+  a call that the radio can't make, or one call twice. None of it is used.
+- A sound file that can't be written, or that another game is using, is still loaded.
+- Saving also stops if something else changes or removes the file during play. Once it has stopped,
+  for any reason, it stays off until the game is started again.
+- The game makes its own folder under the home folder, but no folder for `--save`.
