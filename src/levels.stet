@@ -1,6 +1,7 @@
 // The puzzles, and the calls that a player may make in each.
 import ./causes { Spot }
 import ./driving { Kind, cruising_speed, mile, mph }
+import ./score { StarCosts }
 import ./target { Target }
 import ./traffic { Advice, Road, Run, Vehicle }
 
@@ -21,6 +22,7 @@ pub data Level {
   // The first second at which the radio works.
   radio_from: Size = 0,
   target: Target,
+  star_costs: StarCosts,
   // One call that meets the target. Hints give it away a piece at a time.
   solution: Advice,
 }
@@ -104,6 +106,7 @@ pub const all: List<Level> = [
     },
     foot: 117 * tenth,
     target: Target { lowest_speed: 5 * mph, summit: 131 * tenth, deadline: 210 },
+    star_costs: StarCosts { two: 450, three: 250 },
     solution: Advice { driver: 3, start: 10, speed: 40 * mph, seconds: 45 },
   },
   Level {
@@ -117,6 +120,7 @@ pub const all: List<Level> = [
     },
     foot: 238 * tenth,
     target: Target { lowest_speed: 15 * mph, summit: 253 * tenth, deadline: 200 },
+    star_costs: StarCosts { two: 700, three: 550 },
     solution: Advice { driver: 10, start: 15, speed: 45 * mph, seconds: 75 },
   },
   Level {
@@ -130,6 +134,7 @@ pub const all: List<Level> = [
     },
     foot: 364 * tenth,
     target: Target { lowest_speed: 20 * mph, summit: 379 * tenth, deadline: 190 },
+    star_costs: StarCosts { two: 450, three: 250 },
     solution: Advice { driver: 12, start: 30, speed: 45 * mph, seconds: 60 },
   },
   Level {
@@ -144,6 +149,7 @@ pub const all: List<Level> = [
     foot: 478 * tenth,
     radio_from: 30,
     target: Target { lowest_speed: 15 * mph, summit: 492 * tenth, deadline: 200 },
+    star_costs: StarCosts { two: 750, three: 500 },
     solution: Advice { driver: 8, start: 30, speed: 40 * mph, seconds: 55 },
   },
   Level {
@@ -158,6 +164,7 @@ pub const all: List<Level> = [
     foot: 580 * tenth,
     radio_from: 15,
     target: Target { lowest_speed: 10 * mph, summit: 613 * tenth, deadline: 600 },
+    star_costs: StarCosts { two: 1000, three: 750 },
     solution: Advice { driver: 10, start: 15, speed: 35 * mph, seconds: 70 },
   },
 ]

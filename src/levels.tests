@@ -18,6 +18,15 @@ test "each level's advice meets its target, and can be given" {
   expect shortest_call <= call.seconds <= longest_call and call.seconds % seconds_step == 0
 }
 
+test "the call that a level's hints give earns one star" {
+  level = all[each(0..all.size)]
+  outcome = target.outcome_of(Run.new(level.road, level.solution), level.target)
+  expect score.Attempt { call: level.solution, outcome }.stars(level.star_costs) == 1
+}
+
+expect all.map(level => level.star_costs.two) == [450, 700, 450, 750, 1000]
+expect all.map(level => level.star_costs.three) == [250, 550, 250, 500, 750]
+
 test "each level opens on a standstill that began at the bump, and that clears before the end" {
   level = all[each(0..all.size)]
   run = Run.new(level.road, none)

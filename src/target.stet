@@ -76,3 +76,15 @@ pub fn finish_time(run: Run, summit: Int) -> Size? {
   // Nobody overtakes, so the last vehicle is the last to arrive.
   (try run.tracks.last()).find_where(state => state.position >= summit)
 }
+
+// All that the player is told about how a run turned out.
+pub data Outcome { verdict: Verdict, stopped: Size, slowest: Speed, finish: Size? }
+
+pub fn outcome_of(run: Run, target: Target) -> Outcome {
+  Outcome {
+    verdict: judge(run, target),
+    stopped: stopped_count(run),
+    slowest: causes.state_at(run, slowest_spot(run)).speed,
+    finish: finish_time(run, target.summit),
+  }
+}

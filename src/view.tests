@@ -305,3 +305,11 @@ test "a trail from a driver who is about to stop doesn't say that nobody on it s
   expect words.coaching(player.game)
     == "This wave began here. To tie it to the jam, trace from a standstill."
 }
+
+test "the radio shows the cost of the draft" {
+  var player = Player.new(4)
+  player.press("r{end}")
+  expect player.screen().contains("40 mph for 20 seconds.\" Cost 300.")
+  player.press("-".repeat(6) + ">".repeat(20))
+  expect player.screen().contains("at 14:20 ease off to 10 mph for 120 seconds.\" Cost 5400.")
+}

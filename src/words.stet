@@ -2,6 +2,7 @@
 import ./causes
 import ./driving { Cause }
 import ./game { Game, hint_count }
+import ./score
 import ./target { Target }
 import ./traffic { Advice }
 import ./units
@@ -59,7 +60,9 @@ pub fn status(game: Game) -> Text {
 
 // What the driver at the cursor is doing, and why.
 pub fn story(game: Game) -> Text {
-  if game.drafted_advice() is some(call) { return "Radio: {radio_call(call)}" }
+  if game.drafted_advice() is some(call) {
+    return "Radio: {radio_call(call)} Cost {score.cost(call)}."
+  }
 
   state = game.state()
   if state.cause is some(cause) { return "{braking(game)}, {reason(game, cause)}." }
