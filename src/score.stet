@@ -12,14 +12,45 @@ pub data StarCosts { two: Size, three: Size } where three <= two
 // A call, and how its replay turned out.
 pub data Attempt { call: Advice, outcome: Outcome }
 
-pub fn cost(call: Advice) -> Int { (cruising_speed - call.speed) / mph * call.seconds }
+// What claims use in place of `cost`.
+spec fn cost_of(call: Advice) -> Int { (55 - call.speed / mph) * call.seconds }
+
+pub fn cost(call: Advice) -> Int {
+  claim result == cost_of(call)
+
+  (cruising_speed / mph - call.speed / mph) * call.seconds
+}
 
 pub fn Attempt.stars(self, costs: StarCosts) -> Stars {
   // A miss earns none, however cheap it is.
   claim (result >= 1) == (@outcome.verdict == :dissolved)
-  claim (result >= 2) == (result >= 1 and cost(@call) <= costs.two)
-  claim (result == 3) == (result >= 1 and cost(@call) <= costs.three)
+  claim (result >= 2) == (result >= 1 and cost_of(@call) <= costs.two)
+  claim (result == 3) == (result >= 1 and cost_of(@call) <= costs.three)
 
   if @outcome.verdict != :dissolved { return 0 }
   if cost(@call) <= costs.three { 3 } else if cost(@call) <= costs.two { 2 } else { 1 }
+}
+
+// The better of two attempts has the lower rank.
+pub fn Attempt.rank(self) -> (Int, Int, Int) {
+  match @outcome.verdict {
+    :dissolved => (0, cost(@call), 0)
+    :too_late => if @outcome.finish is some(second) { (1, second, 0) } else { (2, 0, 0) }
+    :too_slow => (3, @outcome.stopped, -(@outcome.slowest / mph))
+  }
+}
+
+// Whether `a` is a better call than `b`. Speeds count as they're shown, in whole miles an hour.
+pub spec fn beats(a: Attempt, b: Attempt) -> Bool {
+  (mine, theirs) = (a.outcome, b.outcome)
+  if mine.verdict != theirs.verdict {
+    return mine.verdict == :dissolved or theirs.verdict == :too_slow
+  }
+
+  match mine.verdict {
+    :dissolved => cost_of(a.call) < cost_of(b.call)
+    :too_late => mine.finish is some(second) and if theirs.finish is some(other) { second < other }
+    :too_slow => mine.stopped < theirs.stopped
+      or (mine.stopped == theirs.stopped and mine.slowest / mph > theirs.slowest / mph)
+  }
 }
