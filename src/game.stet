@@ -2,6 +2,7 @@
 import ./causes { Spot }
 import ./driving { Speed, State, mph }
 import ./levels { Level }
+import ./logbook { Logbook }
 import ./target { Verdict }
 import ./traffic { Advice, Run }
 
@@ -45,6 +46,9 @@ pub type Game {
   pub readonly motion: Motion = :paused,
   pub readonly trail: Trail? = none,
   progress_by_level: List<Progress> = List.filled(levels.all.size, Progress {}),
+  logbooks: List<Logbook> = List.filled_by(levels.all.size, index => Logbook.new(index)),
+  // Whether the last replay to finish became its level's best call.
+  pub readonly is_new_best: Bool = false,
   pub is_close_up: Bool = false,
   pub dialog: Dialog? = :briefing,
 }
@@ -149,6 +153,8 @@ pub fn Game.state(self) -> State { causes.state_at(@run(), @cursor) }
 
 pub fn Game.progress(self) -> Progress { @progress_by_level[@level_index] }
 
+pub fn Game.logbook(self) -> read Logbook { @logbooks[@level_index] }
+
 pub fn Game.has_won_every_level(self) -> Bool { @progress_by_level.all(level => level.has_won) }
 
 // Where the bump is, once a trail has led to it.
@@ -170,7 +176,7 @@ pub fn Game.open_hints(edit self) {
 // The levels form a ring, so the first comes after the last.
 pub fn Game.change_level(edit self, by: Int) {
   next = Game.new((@level_index + by).floor_mod(levels.all.size))
-  self = Game { ..next, progress_by_level: @progress_by_level }
+  self = Game { ..next, progress_by_level: @progress_by_level, logbooks: @logbooks }
 }
 
 pub fn Game.move_time(edit self, seconds: Int) {
@@ -341,7 +347,8 @@ pub fn Game.send_call(edit self) {
   @cursor.second = 0
 }
 
-// Skips what's left of the replay, and puts the cursor where its outcome was decided.
+// Skips what's left of the replay, enters its call in the logbook, and puts the cursor where its
+// outcome was decided.
 pub fn Game.finish_replay(edit self) {
   // A replay that meets the target does win.
   claim if old @motion == :replaying
@@ -354,6 +361,11 @@ pub fn Game.finish_replay(edit self) {
   @motion = :paused
   verdict = @verdict()
   if verdict == :dissolved { @progress_by_level[@level_index].has_won = true }
+
+  call = @run().advice else panic("a replay always has a call")
+  best_before = @logbook().best()
+  @logbooks[@level_index].enter(call)
+  @is_new_best = @logbook().best() != best_before
 
   run = @run()
   @cursor = if verdict == :too_slow {

@@ -22,6 +22,7 @@ const close_up_row_height = 1100
 
 const bold = Style { bold: true }
 const dim = Style { dim: true }
+const star_style = Style { color: :yellow, bold: true }
 const key_style = Style { color: :cyan, bold: true }
 
 // This runs again after every key or timer, so the game changes only inside a handler.
@@ -79,6 +80,7 @@ fn show_heading(game: Game) {
       " Level {game.level_index + 1} of {levels.all.size}: {game.level().title}",
       style: bold,
     )
+    ui.label(" {words.star_row(game.logbook().stars())}", style: star_style)
     ui.spacer()
     show_mark("cause found", game.progress().has_found_cause)
     show_mark("jam dissolved", game.progress().has_won)
@@ -94,6 +96,7 @@ fn show_heading(game: Game) {
   }
 
   ui.label(" {words.outcome(game)}", style: Style { color })
+  if game.run().advice is some(call) { ui.label(" {words.score_line(game, call)}") }
 }
 
 fn show_mark(name: Str, is_earned: Bool) {

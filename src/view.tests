@@ -1,4 +1,5 @@
 // A Session runs the view with no terminal.
+import ./driving { mph }
 import ./traffic { Advice }
 
 const up = "\x1b[A"
@@ -240,6 +241,7 @@ fn Player.check(edit self) {
     expect level.refusal(call.driver, call.start) is none
     expect levels.slowest_call <= call.speed <= levels.fastest_call
     expect levels.shortest_call <= call.seconds <= levels.longest_call
+    expect words.score_line(@game, call).char_count() < 80
   }
 
   // A trail belongs to the run that's on the chart.
@@ -312,4 +314,69 @@ test "the radio shows the cost of the draft" {
   expect player.screen().contains("40 mph for 20 seconds.\" Cost 300.")
   player.press("-".repeat(6) + ">".repeat(20))
   expect player.screen().contains("at 14:20 ease off to 10 mph for 120 seconds.\" Cost 5400.")
+}
+
+// Calls the driver with this number on the screen, and skips to the result.
+fn Player.try_call(edit self, number: Size, start: Size, speed: Int, seconds: Size) {
+  @call(Advice { driver: number - 1, start, speed: speed * mph, seconds })
+  @press("\r")
+}
+
+fn Player.heading(edit self) -> Text { @screen().lines()[0] }
+
+fn Player.score_line(edit self) -> Text { @screen().lines()[3].trim() }
+
+test "each replay gives its cost and stars, and the heading has those of the best" {
+  var player = Player.new()
+  player.try_call(4, 51, 25, 5)
+  expect player.score_line() == "Cost 150, no stars. A new best! The next star takes a win."
+  expect player.heading().contains("☆☆☆")
+  player.try_call(4, 10, 40, 45)
+  expect player.score_line() == "Cost 675, one star. A new best! The next star takes 450 or less."
+  player.try_call(3, 0, 40, 30)
+  expect player.score_line() == "Cost 450, two stars. A new best! The next star takes 250 or less."
+  player.try_call(3, 0, 45, 45)
+  expect player.score_line().starts_with("Cost 450, two stars. Entry 3 stays best.")
+
+  player.try_call(4, 10, 40, 45)
+  player.press("r>{escape}")
+  expect player.score_line()
+    == "Cost 675, one star. Entry 3 stays best. The next star takes 250 or less."
+  expect player.game.logbook().entries.size == 4 and player.heading().contains("★★☆")
+
+  player.try_call(3, 0, 50, 55)
+  expect player.score_line().starts_with("Cost 275, two stars. A new best!")
+  player.try_call(3, 0, 50, 50)
+  expect player.score_line() == "Cost 250, three stars. A new best!"
+  player.try_call(3, 0, 50, 50)
+  expect player.score_line() == "Cost 250, three stars. Entry 6 stays best."
+
+  player.press("n")
+  expect player.heading().contains("☆☆☆") and player.game.logbook().entries.is_empty()
+  player.press("p")
+  expect player.heading().contains("★★★") and player.game.logbook().entries.size == 6
+}
+
+test "a call is only entered once its replay finishes" {
+  var player = Player.new()
+  player.call(levels.all[0].solution)
+  player.wait(124)
+  expect player.game.logbook().entries.is_empty() and player.score_line() == "Cost 675."
+  player.wait(1)
+  expect player.game.logbook().entries.size == 1 and player.heading().contains("★☆☆")
+}
+
+test "every level has a three-star call that can be made from the keyboard" {
+  level_index = each(0..levels.all.size)
+  (number, start, speed, seconds, cost) = [
+    (3, 0, 50, 50, 250),
+    (11, 35, 45, 50, 500),
+    (12, 40, 50, 50, 250),
+    (8, 35, 35, 25, 500),
+    (11, 45, 40, 50, 750),
+  ][level_index]
+  var player = Player.new(level_index)
+  player.try_call(number, start, speed, seconds)
+  expect player.score_line() == "Cost {cost}, three stars. A new best!"
+  expect player.heading().contains("★★★")
 }

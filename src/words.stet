@@ -2,7 +2,7 @@
 import ./causes
 import ./driving { Cause }
 import ./game { Game, hint_count }
-import ./score
+import ./score { Attempt, Stars }
 import ./target { Target }
 import ./traffic { Advice }
 import ./units
@@ -30,6 +30,33 @@ pub fn outcome(game: Game) -> Text {
   }
 
   "{if run.advice is none { "No call" } else { "Replay" }}: {worst}, {finish}"
+}
+
+pub fn star_row(stars: Stars) -> Text { "★".repeat(stars) + "☆".repeat(score.most_stars - stars) }
+
+table star_count(stars: Stars) -> Str {
+  0 => "no stars"
+  1 => "one star"
+  2 => "two stars"
+  3 => "three stars"
+}
+
+// What the call that's on the chart earned, and how it compares with the level's best.
+pub fn score_line(game: Game, call: Advice) -> Text {
+  if game.motion == :replaying { return "Cost {score.cost(call)}." }
+  logbook = game.logbook()
+  entry = logbook.entries.first_where(made => made.call == call) else panic("it wasn't entered")
+  best = logbook.best() else panic("a logbook with an entry has a best")
+  costs = game.level().star_costs
+  standing = if game.is_new_best { "A new best!" } else { "Entry {best + 1} stays best." }
+  next = match logbook.stars() {
+    0 => " The next star takes a win."
+    1 => " The next star takes {costs.two} or less."
+    2 => " The next star takes {costs.three} or less."
+    3 => ""
+  }
+
+  "Cost {score.cost(call)}, {star_count(entry.stars(costs))}. {standing}{next}"
 }
 
 fn radio_call(call: Advice) -> Text {
