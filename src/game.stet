@@ -3,11 +3,11 @@ import ./causes { Spot }
 import ./driving { Speed, State, mph }
 import ./levels { Level }
 import ./logbook { Logbook }
-import ./target { Verdict }
+import ./target { Outcome, Verdict }
 import ./traffic { Advice, Run }
 
 pub type Motion = paused | playing | tracing | replaying
-pub type Dialog = briefing | help | hints
+pub type Dialog = briefing | help | hints | logbook(selected: Size)
 
 pub const hint_count = 3
 
@@ -342,7 +342,13 @@ pub fn Game.send_call(edit self) {
   advice = @drafted_advice() else return
   if @refusal() is not none { return }
 
-  @replay = Frozen.of(Run.new(@original.road, advice))
+  @start_replay(advice)
+}
+
+fn Game.start_replay(edit self, call: Advice) {
+  proved require levels.can_call(levels.all[@level_index], call)
+
+  @replay = Frozen.of(Run.new(@original.road, call))
   (@draft, @trail, @motion) = (none, none, :replaying)
   @cursor.second = 0
 }
@@ -374,6 +380,20 @@ pub fn Game.finish_replay(edit self) {
     finish = target.finish_time(run, @level().target.summit)
     Spot { driver: run.tracks.size - 1, second: finish else run.road.seconds }
   }
+}
+
+// The outcome with no call, whatever is on the chart.
+pub fn Game.original_outcome(self) -> Outcome {
+  target.outcome_of(@original.value, @level().target)
+}
+
+pub fn Game.open_logbook(edit self) { @dialog = :logbook(selected: @logbook().best() else 0) }
+
+// Closes the logbook, and puts the entry at this position on the chart as its replay left it.
+pub fn Game.chart_entry(edit self, at: Size) {
+  @dialog = none
+  @start_replay(@logbook().entries[at].call)
+  @finish_replay()
 }
 
 // Goes back to the original run.

@@ -5,6 +5,7 @@ import ./causes { Spot }
 import ./chart { Chart, Landmark, Window }
 import ./game { Dialog, Game, hint_count }
 import ./levels
+import ./logbook_view
 import ./palette { Pace }
 import ./roadside
 import ./words
@@ -202,6 +203,7 @@ fn handle_commands(edit game: Game) {
   if ui.is_pressed(:char('T')) { game.follow_to_origin() }
   if ui.is_pressed(:char('b')) { game.retrace() }
   if ui.is_pressed(:char('r')) { game.open_radio() }
+  if ui.is_pressed(:char('l')) { game.open_logbook() }
   if ui.is_pressed(:char('x')) { game.withdraw_call() }
   if ui.is_pressed(:char('n')) { game.change_level(1) }
   if ui.is_pressed(:char('p')) { game.change_level(-1) }
@@ -212,13 +214,18 @@ fn show_dialog(edit game: Game, dialog: Dialog) {
     :briefing => game.level().title
     :help => "Keys"
     :hints => "Hints"
+    :logbook(_) => "Logbook"
   }
 
-  ui.dialog(dialog.name, title, width: :fixed(68), gap: 1, () => {
+  // The logbook is as large as it can be without covering the level's stars and target.
+  width: ui.Length = if dialog is :logbook(_) { :fixed(80) } else { :fixed(68) }
+  height: ui.Length = if dialog is :logbook(_) { :percent(84) } else { :fit }
+  ui.dialog(title, title, width, height, gap: 1, () => {
     match dialog {
       :briefing => show_briefing(edit game)
       :help => show_help()
       :hints => show_hints(edit game)
+      :logbook(selected) => show_logbook(edit game, selected)
     }
 
     if ui.is_pressed(:enter) or ui.is_pressed(:escape) or ui.is_pressed(:char(' ')) {
@@ -241,7 +248,7 @@ fn show_briefing(edit game: Game) {
   if ui.is_pressed(:char('p')) { game.change_level(-1) }
 }
 
-const all_keys: [(Str, Str); 12] = [
+const all_keys: [(Str, Str); 13] = [
   ("← →  [ ]", "rewind or go forward by one second, or by ten"),
   ("home end", "go to the start or the end"),
   ("↑ ↓", "pick the driver ahead or behind"),
@@ -252,6 +259,7 @@ const all_keys: [(Str, Str); 12] = [
   ("b", "go back along the trail"),
   ("r", "radio a driver, or change your call"),
   ("x", "withdraw your call, and see the original jam"),
+  ("l", "open the logbook of your calls on this level"),
   ("h", "get a hint"),
   ("n  p", "go to the next or the previous level"),
 ]
@@ -272,4 +280,25 @@ fn show_hints(edit game: Game) {
 
   show_keys([("enter", "go on"), ("h", "another hint")])
   if ui.is_pressed(:char('h')) { game.take_hint() }
+}
+
+fn show_logbook(edit game: Game, selected: Size) {
+  costs = game.level().star_costs
+  ui.column(() => {
+    ui.label(words.no_call_outcome(game))
+    ui.label(
+      "Two stars for a win that costs {costs.two} or less, and three for {costs.three} or less."
+    )
+  })
+
+  if game.logbook().entries.is_empty() {
+    ui.label("The logbook is empty. Each call is entered when its replay finishes.")
+    ui.spacer()
+    return show_keys([("esc", "close")])
+  }
+
+  chosen = logbook_view.show_entries(game.logbook(), selected)
+  game.dialog = :logbook(selected: chosen)
+  show_keys([("↑↓ pgup pgdn", "choose"), ("enter", "put it on the chart"), ("esc", "close")])
+  if ui.is_pressed(:enter) { game.chart_entry(chosen) }
 }

@@ -3,7 +3,7 @@ import ./causes
 import ./driving { Cause }
 import ./game { Game, hint_count }
 import ./score { Attempt, Stars }
-import ./target { Target }
+import ./target { Outcome, Target }
 import ./traffic { Advice }
 import ./units
 
@@ -20,16 +20,20 @@ pub fn target_line(goal: Target) -> Text {
 // How the run that's on the chart turned out.
 pub fn outcome(game: Game) -> Text {
   if game.motion == :replaying { return "Replay: on its way…" }
-  run = game.run()
-  stopped = target.stopped_count(run)
-  lowest = causes.state_at(run, target.slowest_spot(run)).speed
-  worst = if stopped > 0 { "{stopped} brought to a stop" } else { "slowest {units.speed(lowest)}" }
-  finish = match target.finish_time(run, game.level().target.summit) {
+  if game.run().advice is none { return no_call_outcome(game) }
+  "Replay: {summary(game, target.outcome_of(game.run(), game.level().target))}"
+}
+
+pub fn no_call_outcome(game: Game) -> Text { "No call: {summary(game, game.original_outcome())}" }
+
+fn summary(game: Game, ending: Outcome) -> Text {
+  finish = match ending.finish {
     some(second) => "all over the summit by {units.clock(second)}"
-    none => "still on the climb at {units.clock(run.road.seconds)}"
+    none => "still on the climb at {units.clock(game.level().road.seconds)}"
   }
 
-  "{if run.advice is none { "No call" } else { "Replay" }}: {worst}, {finish}"
+  if ending.stopped > 0 { return "{ending.stopped} brought to a stop, {finish}" }
+  "slowest {units.speed(ending.slowest)}, {finish}"
 }
 
 pub fn star_row(stars: Stars) -> Text { "★".repeat(stars) + "☆".repeat(score.most_stars - stars) }

@@ -1,0 +1,19 @@
+import ./driving { mph }
+import ./traffic { Advice }
+
+test "the widest cells fit their columns" {
+  var logbook = Logbook.new(4)
+  logbook.enter(Advice { driver: 137, start: 860, speed: 10 * mph, seconds: 120 })
+  expect cell(logbook, 0, :driver) == "#138 Pearl"
+  for column in Column.all {
+    expect max(cell(logbook, 0, column).char_count(), column.title.size) <= column.width
+  }
+
+  expect "slowest {units.speed(1)}".size <= Column.worst.width
+}
+
+test "an entry says so if someone never reaches the summit" {
+  var logbook = Logbook.new(0)
+  logbook.enter(Advice { driver: 23, start: 180, speed: 10 * mph, seconds: 120 })
+  expect cell(logbook, 0, :summit) == "never"
+}
