@@ -3,6 +3,7 @@ import ./causes { Spot }
 import ./driving { Speed, State, mph }
 import ./levels { Level }
 import ./logbook { Logbook }
+import ./saved { SavedGame, SavedLevel }
 import ./target { Outcome, Verdict }
 import ./traffic { Advice, Run }
 
@@ -136,6 +137,48 @@ pub fn Game.new(level_index: Size = 0) -> Game {
 
   original = Run.new(levels.all[level_index].road, none)
   Game { level_index, cursor: levels.opening_spot(original), original: Frozen.of(original) }
+}
+
+// Opens on the saved level's briefing. Returns none if no game could have saved this.
+pub fn Game.restore(kept: SavedGame) -> Game? {
+  if kept.level_index >= levels.all.size or kept.levels.size != levels.all.size { return none }
+
+  var progress_by_level = List<Progress>(), logbooks = List<Logbook>()
+  for index, level in kept.levels {
+    if level.hints_taken > hint_count { return none }
+    if level.has_found_cause and not level.has_seen_bump { return none }
+
+    restored = try Logbook.restore(index, level.calls)
+    progress_by_level.push(Progress {
+      has_seen_bump: level.has_seen_bump,
+      has_found_cause: level.has_found_cause,
+      has_won: restored.stars() > 0,
+      hints_taken: level.hints_taken,
+    })
+
+    logbooks.push(restored)
+  }
+
+  Game { ..Game.new(kept.level_index), progress_by_level, logbooks }
+}
+
+pub fn Game.saved(self) -> SavedGame {
+  SavedGame {
+    level_index: @level_index,
+    levels: List.filled_by(
+      levels.all.size,
+      index => saved_level(@progress_by_level[index], @logbooks[index]),
+    ),
+  }
+}
+
+fn saved_level(progress: Progress, book: Logbook) -> SavedLevel {
+  SavedLevel {
+    has_seen_bump: progress.has_seen_bump,
+    has_found_cause: progress.has_found_cause,
+    hints_taken: progress.hints_taken,
+    calls: book.calls(),
+  }
 }
 
 pub fn Game.level(self) -> read Level { levels.all[@level_index] }

@@ -53,6 +53,19 @@ pub spec fn can_call(level: Level, call: Advice) -> Bool {
     and can_ask_for(call.speed, call.seconds)
 }
 
+// Whether a player could have made this call, for one that comes from a file.
+pub fn Level.allows(self, call: Advice) -> Bool {
+  claim result == (can_call(self, call) and call.start <= @road.seconds)
+
+  call.driver < @road.vehicles.size
+    and call.start <= @road.seconds
+    and @refusal(call.driver, call.start) is none
+    and slowest_call <= call.speed <= fastest_call
+    and call.speed % speed_step == 0
+    and shortest_call <= call.seconds <= longest_call
+    and call.seconds % seconds_step == 0
+}
+
 // Where the player comes in: the last driver, just after they've joined the standstill.
 pub fn opening_spot(original: Run) -> Spot {
   track = original.tracks.last() else panic("every level has vehicles")

@@ -1,5 +1,6 @@
 // The calls that the player has made on one level. A logbook replays each call itself, so nobody
 // can hand it a result.
+import parallel
 import ./levels
 import ./score { Attempt, Stars }
 import ./target
@@ -10,6 +11,9 @@ pub type Logbook { pub readonly level_index: Size, pub readonly entries: List<At
 
   // Each entry has what its call really gives on this level.
   claim every entry in @entries { entry == attempt(@level_index, entry.call) }
+
+  // Each call is one that the player can make.
+  claim every entry in @entries { levels.all[@level_index].allows(entry.call) }
 
   // No call is entered twice.
   claim every at, entry in @entries {
@@ -29,8 +33,24 @@ pub fn Logbook.new(level_index: Size) -> Logbook {
   Logbook { level_index }
 }
 
+// Returns none if no logbook of this level could have these calls.
+pub fn Logbook.restore(level_index: Size, calls: [Advice]) -> Logbook? {
+  require level_index < levels.all.size
+
+  for at, call in calls {
+    if not levels.all[level_index].allows(call) or calls[..at].has(call) { return none }
+  }
+
+  // Replaying the calls is nearly all of the time that the game takes to start.
+  Logbook { level_index, entries: parallel.map(calls, call => attempt(level_index, call)) }
+}
+
+pub fn Logbook.calls(self) -> List<Advice> { @entries.map(entry => entry.call) }
+
 // Adds the call, unless it's a repeat.
 pub fn Logbook.enter(edit self, call: Advice) {
+  require levels.all[@level_index].allows(call)
+
   claim @level_index == old @level_index
   claim if any entry in old @entries { entry.call == call } {
     @entries == old @entries

@@ -3,8 +3,8 @@ import ./traffic { Advice }
 
 test "the widest cells fit their columns" {
   var logbook = Logbook.new(4)
-  logbook.enter(Advice { driver: 137, start: 860, speed: 10 * mph, seconds: 120 })
-  expect cell(logbook, 0, :driver) == "#138 Pearl"
+  logbook.enter(Advice { driver: 127, start: 860, speed: 10 * mph, seconds: 120 })
+  expect cell(logbook, 0, :driver) == "#128 Dolly"
   for column in Column.all {
     expect max(cell(logbook, 0, column).char_count(), column.title.size) <= column.width
   }
