@@ -27,8 +27,8 @@ const star_style = Style { color: :yellow, bold: true }
 const key_style = Style { color: :cyan, bold: true }
 
 // This runs again after every key or timer, so the game changes only inside a handler.
-pub fn show(edit game: Game) {
-  show_heading(game)
+pub fn show(edit game: Game, is_saving: Bool) {
+  show_heading(game, is_saving)
   ui.canvas((edit frame) => chart.draw(edit frame, chart_of(game, frame.columns, frame.rows)))
   ui.canvas(height: :fixed(roadside.rows), (edit frame) => {
     roadside.draw(edit frame, game.run(), game.cursor, game.known_bump())
@@ -75,7 +75,7 @@ fn tick_time(game: Game) -> Duration {
   frame_time
 }
 
-fn show_heading(game: Game) {
+fn show_heading(game: Game, is_saving: Bool) {
   ui.row(() => {
     ui.label(
       " Level {game.level_index + 1} of {levels.all.size}: {game.level().title}",
@@ -87,7 +87,13 @@ fn show_heading(game: Game) {
     show_mark("jam dissolved", game.progress().has_won)
   })
 
-  ui.label(" Target: {words.target_line(game.level().target)}")
+  ui.row(() => {
+    ui.label(" Target: {words.target_line(game.level().target)}", width: :fill)
+    if not is_saving {
+      ui.label("not saving ", style: Style { color: :red, bold: true })
+    }
+  })
+
   color: tui.Color = if game.motion == :replaying {
     :cyan
   } else if game.verdict() == :dissolved {

@@ -23,7 +23,9 @@ fn Player.new(level_index: Size = 0) -> Player {
 
 fn Player.screen(edit self) -> Text {
   edit game = @game
-  @session.render((edit provider) => with ui.View = edit provider { show(edit game) }).text()
+  @session
+    .render((edit provider) => with ui.View = edit provider { show(edit game, is_saving: false) })
+    .text()
 }
 
 fn Player.press(edit self, keys: Str) {
@@ -387,7 +389,10 @@ test "every level has a three-star call that can be made from the keyboard" {
 // The line of the logbook that's selected, with single spaces between its words.
 fn Player.selection(edit self) -> Text {
   edit game = @game
-  frame = @session.render((edit provider) => with ui.View = edit provider { show(edit game) })
+  frame = @session.render((edit provider) => with ui.View = edit provider {
+    show(edit game, is_saving: false)
+  })
+
   ui.highlighted_text(frame).words().list().join(" ")
 }
 
@@ -458,4 +463,12 @@ test "a long logbook scrolls, with nothing cut off" {
   expect player.selection().starts_with("40 #3 Otis 0:39") and not player.screen().contains("best")
   player.press(page_up.repeat(4))
   expect player.selection().ends_with("★★★ best") and not player.screen().contains("…")
+}
+
+test "no dialog or mode hides that the game isn't saving" {
+  var player = Player.new(each(0..levels.all.size))
+  for keys in ["np", "\r?", "\rhhh", "\rl", "\rr", "{up}\r", "\r"] {
+    player.press(keys)
+    expect player.screen().contains("not saving")
+  }
 }

@@ -1,0 +1,54 @@
+// Loads a game and keeps it saved. After any trouble with the file, it's left alone for the rest of
+// the sitting, and the game plays on.
+import file_changes { Snapshot }
+import io
+import json
+import ./game { Game }
+import ./saved { SavedGame }
+
+// A file that this game is saving in. `expected` is what it held when it was last read or written.
+type SaveFile { path: Path, expected: Snapshot }
+
+// A game, from when the program starts until it ends.
+pub type Sitting { pub game: Game, file: SaveFile? = none }
+
+// Loads the saved game, or begins a new one if the file is missing, damaged or unreadable.
+pub fn Sitting.open(save_path: Path?) -> Sitting {
+  path = save_path else return Sitting { game: Game.new() }
+  found = read(path) catch _ { return Sitting { game: Game.new() } }
+  loaded = if found.bytes is some(contents) { decode(contents) } else { Game.new() }
+  game = loaded else return Sitting { game: Game.new() }
+
+  // Writing at once shows a file that can't be written, before the player has anything to lose.
+  var file = SaveFile { path, expected: found }
+  file.write(encode(game)) catch _ { return Sitting { game } }
+  Sitting { game, file }
+}
+
+pub fn Sitting.is_saving(self) -> Bool { @file is not none }
+
+pub fn Sitting.save_changes(edit self) {
+  edit file = @file else return
+  contents = encode(@game)
+  if file.expected.bytes == contents { return }
+  file.write(contents) catch _ { @file = none }
+}
+
+// Fails if something else has changed the file.
+fn SaveFile.write(edit self, take contents: List<u8>) {
+  @expected.replace_if_unchanged(@path, contents)
+  @expected = Snapshot { bytes: contents }
+}
+
+fn encode(game: Game) -> List<u8> { json.encode(game.saved()).into_bytes() }
+
+fn decode(contents: [u8]) -> Game? {
+  kept = json.decode_saved<SavedGame>(contents) catch _ { return none }
+  Game.restore(kept)
+}
+
+// A pipe or a device might never come to an end, so only a plain file is read.
+fn read(path: Path) -> Snapshot {
+  if io.stat(path) is some(stat) and stat.kind != :file { fail io.error(path, :not_file) }
+  file_changes.snapshot(path)
+}

@@ -1,0 +1,130 @@
+// These tests run the real main again and again on one simulated disk.
+import extra/tui
+import server/scenarios {
+  HostProcess, becomes_true, main_host, read_file, start_command, write_file,
+}
+import ./main
+
+const home = "\x1b[H"
+const page_up = "\x1b[5~"
+
+// From the first level's opening, these keys draft a call to #4 at 0:00, which misses as it is.
+const draft = "r{home}{page_up}{page_up}"
+const miss = "{draft}\r\r"
+const win = "{draft}>>>\r\r"
+
+fn screen(game: HostProcess) -> Text {
+  var pane = tui.Pane.new(80, 24, 0)
+  _ = pane.push(game.terminal_output().bytes)
+  pane.frame(0).text()
+}
+
+// Types the keys, and waits for the screen to show the text.
+fn press(game: HostProcess, keys: Str, expected: Str) {
+  game.type_text(keys)
+  expect becomes_true(10s, () => screen(game).contains(expected))
+}
+
+fn is_saving(game: HostProcess) -> Bool { not screen(game).contains("not saving") }
+
+fn quit(game: HostProcess) {
+  game.type_text("q")
+  expect game.wait_for_exit(1s) == 0
+}
+
+fn start_game(arguments: Str = "--save game") -> HostProcess {
+  game = start_command(arguments, has_terminal: true)
+  press(game, "", "enter go on")
+  game
+}
+
+fn on_new_machine(scene: fn()) {
+  scenarios.run(main.main, autostart: false, settings: ["HOME=home"], scene: scene)
+}
+
+test "a killed game loses nothing but the call whose replay hadn't finished" with scenarios {
+  on_new_machine(() => {
+    first = start_game()
+    press(first, "\r{win}", "A new best!")
+    press(first, "np\rT", "Found it!")
+    press(first, "nn\r{miss}hh", "Make the call at 0:30")
+    press(first, "\rr>\r", "on its way")
+    first.signal(:kill)
+
+    second = start_game()
+    expect screen(second).contains("Two convoys") and is_saving(second)
+    press(second, "\rh", "Make the call at 0:30")
+    expect not screen(second).contains("Ask for")
+    press(second, "\rl", "20 s")
+    expect not screen(second).contains("25 s")
+    press(second, " pp\r", "Level 1 of 5: Nothing in the Way ★☆☆")
+    expect screen(second).contains("[x] cause found [x] jam dissolved")
+    expect screen(second).contains("┄bump")
+  })
+}
+
+test "without --save, it saves under the home folder" with scenarios {
+  on_new_machine(() => {
+    first = start_game("")
+    first.type_text("n")
+    quit(first)
+    expect read_file("home/.local/share/jam/save.json") is not none
+    expect screen(start_game("")).contains("Level 2 of 5")
+  })
+}
+
+test "a damaged file is left as it is, and the game plays on" with scenarios {
+  on_new_machine(() => {
+    quit(start_game())
+    sound = read_file("game") else panic("nothing was saved")
+    damaged: Text = each(
+      "hello",
+      "",
+      `{}`,
+      "{sound[..sound.size - 1]}",
+      "{sound}x",
+      sound.replace(`"level_index":0`, `"level_index":5`),
+      sound.replace(`"calls"`, `"has_won":true,"calls"`),
+    )
+    write_file("game", damaged)
+
+    game = start_game()
+    expect screen(game).contains("Level 1 of 5") and not is_saving(game)
+    press(game, "\r{win}l", "★☆☆ best")
+    expect not is_saving(game)
+    quit(game)
+    expect read_file("game") == damaged
+  })
+}
+
+test "a file that can't be read or written is reported from the start" with scenarios {
+  on_new_machine(() => {
+    write_file("folder/secret", encode(Game.new()))
+    main_host().edit_disk(disk => disk.denied = ["folder/secret"])
+    expect not is_saving(start_game("--save {each("folder", "folder/secret", "missing/game")}"))
+  })
+}
+
+test "a full disk stops the saving, and what was saved still loads" with scenarios {
+  on_new_machine(() => {
+    first = start_game()
+    press(first, "\r{win}", "A new best!")
+    before = read_file("game")
+    main_host().edit_disk(disk => disk.free_bytes = 0)
+    press(first, "n", "not saving")
+    quit(first)
+
+    second = start_game()
+    expect screen(second).contains("★☆☆") and not is_saving(second)
+    expect read_file("game") == before
+  })
+}
+
+test "a file that's damaged during play is left as it is" with scenarios {
+  on_new_machine(() => {
+    game = start_game()
+    write_file("game", "hello")
+    press(game, "n", "not saving")
+    expect read_file("game") == "hello"
+  })
+}
