@@ -3,6 +3,7 @@
 import file_changes { Snapshot }
 import io
 import json
+import ./file_lock
 import ./game { Game }
 import ./saved { SavedGame }
 
@@ -18,26 +19,35 @@ pub fn Sitting.open(save_path: Path?) -> Sitting {
   found = read(path) catch _ { return Sitting { game: Game.new() } }
   loaded = if found.bytes is some(contents) { decode(contents) } else { Game.new() }
   game = loaded else return Sitting { game: Game.new() }
+  if found.bytes is not none {
+    file_lock.acquire(path) catch _ { return Sitting { game } }
+  }
 
-  // Writing at once shows a file that can't be written, before the player has anything to lose.
-  var file = SaveFile { path, expected: found }
-  file.write(encode(game)) catch _ { return Sitting { game } }
-  Sitting { game, file }
+  // Saving at once shows a file that can't be written, before the player has anything to lose.
+  var sitting = Sitting { game, file: SaveFile { path, expected: found } }
+  sitting.save()
+  sitting
 }
 
 pub fn Sitting.is_saving(self) -> Bool { @file is not none }
 
 pub fn Sitting.save_changes(edit self) {
+  if @file is some(file) and file.expected.bytes != encode(@game) { @save() }
+}
+
+fn Sitting.save(edit self) {
   edit file = @file else return
-  contents = encode(@game)
-  if file.expected.bytes == contents { return }
-  file.write(contents) catch _ { @file = none }
+  file.write(encode(@game)) catch _ {
+    @file = none
+    file_lock.release()
+  }
 }
 
 // Fails if something else has changed the file.
 fn SaveFile.write(edit self, take contents: List<u8>) {
   @expected.replace_if_unchanged(@path, contents)
   @expected = Snapshot { bytes: contents }
+  file_lock.renew(@path)
 }
 
 fn encode(game: Game) -> List<u8> { json.encode(game.saved()).into_bytes() }

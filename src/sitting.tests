@@ -1,4 +1,5 @@
 // These tests run the real main again and again on one simulated disk.
+import tasks
 import extra/tui
 import server/scenarios {
   HostProcess, becomes_true, main_host, read_file, start_command, write_file,
@@ -126,5 +127,70 @@ test "a file that's damaged during play is left as it is" with scenarios {
     write_file("game", "hello")
     press(game, "n", "not saving")
     expect read_file("game") == "hello"
+  })
+}
+
+test "a second game on one file never saves, even after the first has quit" with scenarios {
+  on_new_machine(() => {
+    (first, second) = (start_game(), start_game())
+    expect is_saving(first) and not is_saving(second)
+    expect is_saving(start_game("--save another"))
+
+    press(first, "\r{win}", "A new best!")
+    latecomer = start_game()
+    expect screen(latecomer).contains("★☆☆") and not is_saving(latecomer)
+    quit(first)
+    press(second, "\r{miss}", "A new best!")
+    expect not is_saving(second)
+    quit(second)
+
+    third = start_game()
+    press(third, "\rl", "★☆☆ best")
+    expect not screen(third).contains("20 s") and is_saving(third)
+  })
+}
+
+test "of games that start together, just one saves" with scenarios {
+  on_new_machine(() => {
+    if each(false, true) { quit(start_game()) }
+    games = tasks.map_index(3, _ => start_game())
+    expect games.count(game => is_saving(game)) == 1
+  })
+}
+
+test "a game that saves while another is starting keeps the file" with scenarios {
+  on_new_machine(() => {
+    first = start_game()
+    second = start_command("--save game", has_terminal: true)
+    scenarios.wait(50ms)
+
+    // These two saves leave the same contents that the second game has read.
+    press(first, "np\r?", "Keys")
+    press(second, "", "not saving")
+    press(first, "\r{win}", "A new best!")
+    expect is_saving(first)
+  })
+}
+
+test "whatever fails, a star that was shown while saving is still there next time" with scenarios {
+  set_time_limit(120s)
+  on_new_machine(() => {
+    first = start_game()
+    press(first, "\r{miss}", "A new best!")
+    quit(first)
+
+    var was_shown = false
+    simulate(() => {
+      games = List.filled_by(2, _ => start_command("--save game", has_terminal: true))
+      games[0].type_text("\r{win}")
+      games[1].type_text("\rh")
+      scenarios.wait(2s)
+      was_shown = screen(games[0]).contains("★☆☆") and is_saving(games[0])
+      for game in games { game.signal(:kill) }
+    })
+
+    game = decode(read_file("game") else panic("it's gone")) else panic("it's damaged")
+    expect game.logbook().entries[0].call.seconds == 20
+    if was_shown { expect game.logbook().stars() == 1 }
   })
 }
