@@ -102,9 +102,22 @@ pub spec fn is_ready_for_bump(kind: Kind, now: State, bump: Int) -> Bool {
 
 // The fastest that a driver can go this second and still stop, whatever the vehicle ahead does.
 fn safe_speed(position: Int, ahead: Ahead) -> Speed {
-  room = ahead.rear + stopping_distance(ahead.speed) - standing_gap - position
+  fastest_within(ahead.rear + stopping_distance(ahead.speed) - standing_gap - position)
+}
+
+// The fastest that a vehicle can go for one second, and then stop within `room`.
+fn fastest_within(room: Int) -> Speed {
+  claim result == 0 or result + stopping_distance(result) <= room
+  claim every faster in result + 1..=cruising_speed { faster + stopping_distance(faster) > room }
+
+  // Loading a game replays every saved call, so this skips the speeds that can't be slow enough.
+  // Each unit of speed adds at most this much to the distance.
+  steepest = cruising_speed / hardest_braking + 1
   var speed: Speed = room.clamp(0, cruising_speed)
-  while speed > 0 and speed + stopping_distance(speed) > room { speed -= 1 }
+  while speed > 0 and speed + stopping_distance(speed) > room {
+    speed -= (speed + stopping_distance(speed) - room).ceil_div(steepest)
+  }
+
   speed
 }
 

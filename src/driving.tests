@@ -97,3 +97,11 @@ test "a delicate load that's gaining speed can reach the bump 0.1 mph too fast, 
   expect states[1] == State { position: 301, speed: 301 }
   expect states[2] == State { position: 601, speed: 300, cause: :bump }
 }
+
+test "the search for a safe speed agrees with trying each speed in turn" {
+  for room in -10..=2 * stopping_distance(cruising_speed) {
+    var speed: Speed = cruising_speed
+    while speed > 0 and speed + stopping_distance(speed) > room { speed -= 1 }
+    expect fastest_within(room) == speed
+  }
+}
