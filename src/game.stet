@@ -30,6 +30,7 @@ spec fn keeps_marks(before: Progress, after: Progress) -> Bool {
   (after.has_seen_bump or not before.has_seen_bump)
     and (after.has_found_cause or not before.has_found_cause)
     and (after.has_won or not before.has_won)
+    and after.hints_taken >= before.hints_taken
 }
 
 // A call that's being made up. Its driver and its start are wherever the cursor is.
@@ -59,6 +60,7 @@ pub type Game {
   // road.
   claim @original.road == levels.all[@level_index].road and @original.advice is none
   claim if @replay is some(replay) { replay.road == @original.road and replay.advice is not none }
+  claim if @replay is some(replay) { replay.value == Run.new(replay.road, replay.advice) }
   claim if @motion == :replaying { @replay is not none and @draft is none }
 
   // Every call keeps to the radio's limits.
@@ -70,6 +72,16 @@ pub type Game {
   // A trail is a chain of braking in the run that's on the chart.
   claim if @trail is some(trail) {
     causes.is_chain(charted(@original, @replay, @draft), trail.links)
+  }
+
+  // Each level has its own logbook, and is marked as won just if that has a win.
+  claim @logbooks.size == levels.all.size
+  claim every index, book in @logbooks {
+    book.level_index == index and @progress_by_level[index].has_won == logbook.has_win(book)
+  }
+
+  claim every progress in @progress_by_level {
+    progress.hints_taken <= hint_count and if progress.has_found_cause { progress.has_seen_bump }
   }
 
   // Only the level that's being played is ever marked as won, and only by a replay that meets its
@@ -100,7 +112,12 @@ pub type Game {
     }
   }
 
-  // No mark is ever taken away.
+  // No entry is ever changed or removed.
+  claim every method {
+    every index, book in @logbooks { logbook.carries_on((old @logbooks)[index], book) }
+  }
+
+  // No mark or hint is ever taken away.
   claim every method {
     every index, progress in @progress_by_level {
       keeps_marks((old @progress_by_level)[index], progress)
@@ -139,8 +156,35 @@ pub fn Game.new(level_index: Size = 0) -> Game {
   Game { level_index, cursor: levels.opening_spot(original), original: Frozen.of(original) }
 }
 
+spec fn is_sound(level_index: Int, level: SavedLevel) -> Bool {
+  level.hints_taken <= hint_count
+    and (level.has_seen_bump or not level.has_found_cause)
+    and logbook.can_hold(level_index, level.calls)
+}
+
+spec fn describes(level: SavedLevel, progress: Progress, book: Logbook) -> Bool {
+  level.has_seen_bump == progress.has_seen_bump
+    and level.has_found_cause == progress.has_found_cause
+    and level.hints_taken == progress.hints_taken
+    and logbook.has_calls(book, level.calls)
+}
+
 // Opens on the saved level's briefing. Returns none if no game could have saved this.
 pub fn Game.restore(kept: SavedGame) -> Game? {
+  claim (result is not none)
+    == (kept.level_index < levels.all.size
+      and kept.levels.size == levels.all.size
+      and every index, level in kept.levels { is_sound(index, level) })
+
+  claim if result is some(game) {
+    game.level_index == kept.level_index
+      and game.dialog == :briefing
+      and game.replay is none
+      and every index, level in kept.levels {
+        describes(level, game.progress_by_level[index], game.logbooks[index])
+      }
+  }
+
   if kept.level_index >= levels.all.size or kept.levels.size != levels.all.size { return none }
 
   var progress_by_level = List<Progress>(), logbooks = List<Logbook>()
@@ -163,6 +207,11 @@ pub fn Game.restore(kept: SavedGame) -> Game? {
 }
 
 pub fn Game.saved(self) -> SavedGame {
+  claim result.level_index == @level_index and result.levels.size == levels.all.size
+  claim every index, level in result.levels {
+    is_sound(index, level) and describes(level, @progress_by_level[index], @logbooks[index])
+  }
+
   SavedGame {
     level_index: @level_index,
     levels: List.filled_by(
@@ -178,6 +227,32 @@ fn saved_level(progress: Progress, book: Logbook) -> SavedLevel {
     has_found_cause: progress.has_found_cause,
     hints_taken: progress.hints_taken,
     calls: book.calls(),
+  }
+}
+
+// What a game saves is never refused, and brings back all of its marks, hints and entries.
+pub proof fn coming_back_loses_nothing(game: Game) {
+  claim if game.saved() returns kept and Game.restore(kept) returns loaded {
+    loaded is some(restored)
+      and restored.level_index == game.level_index
+      and restored.progress_by_level == game.progress_by_level
+      and restored.logbooks == game.logbooks
+  }
+
+  if game.saved() returns kept and Game.restore(kept) returns some(restored) {
+    prove every index in 0..levels.all.size {
+      restored.logbooks[index] == game.logbooks[index]
+    } by {
+      logbook.calls_decide_a_logbook(
+        restored.logbooks[index],
+        game.logbooks[index],
+        kept.levels[index].calls,
+      )
+    }
+
+    prove every index in 0..levels.all.size {
+      restored.progress_by_level[index] == game.progress_by_level[index]
+    }
   }
 }
 
@@ -406,14 +481,18 @@ pub fn Game.finish_replay(edit self) {
     @progress_by_level[@level_index].has_won
   }
 
+  // Its call is in the logbook afterward.
+  claim if old @motion == :replaying and old @replay is some(replay) {
+    any entry in @logbooks[@level_index].entries { entry.call == replay.advice }
+  }
+
   if @motion != :replaying { return }
   @motion = :paused
   verdict = @verdict()
-  if verdict == :dissolved { @progress_by_level[@level_index].has_won = true }
-
   call = @run().advice else panic("a replay always has a call")
   best_before = @logbook().best()
   @logbooks[@level_index].enter(call)
+  if verdict == :dissolved { @progress_by_level[@level_index].has_won = true }
   @is_new_best = @logbook().best() != best_before
 
   run = @run()

@@ -13,15 +13,45 @@ pub type Logbook { pub readonly level_index: Size, pub readonly entries: List<At
   claim every entry in @entries { entry == attempt(@level_index, entry.call) }
 
   // Each call is one that the player can make.
-  claim every entry in @entries { levels.all[@level_index].allows(entry.call) }
+  claim every entry in @entries { can_make(@level_index, entry.call) }
 
   // No call is entered twice.
   claim every at, entry in @entries {
     every earlier in 0..at { @entries[earlier].call != entry.call }
   }
 
+spec fn can_make(level_index: Int, call: Advice) -> Bool {
+  levels.all.get(level_index) is some(level)
+    and levels.can_call(level, call)
+    and call.start <= level.road.seconds
+}
+
+pub spec fn can_hold(level_index: Int, calls: [Advice]) -> Bool {
+  every at, call in calls {
+    can_make(level_index, call) and every earlier in 0..at { calls[earlier] != call }
+  }
+}
+
+pub spec fn has_calls(logbook: Logbook, calls: [Advice]) -> Bool {
+  logbook.entries.size == calls.size
+    and every at, call in calls { logbook.entries[at].call == call }
+}
+
+pub spec fn has_win(logbook: Logbook) -> Bool {
+  any entry in logbook.entries { entry.outcome.verdict == :dissolved }
+}
+
+// Whether `after` has all of the entries of `before`, under the same numbers.
+pub spec fn carries_on(before: Logbook, after: Logbook) -> Bool {
+  after.level_index == before.level_index
+    and after.entries.size >= before.entries.size
+    and every at, entry in before.entries { after.entries[at] == entry }
+}
+
 fn attempt(level_index: Size, call: Advice) -> Attempt {
   claim result.call == call
+  claim (result.outcome.verdict == :dissolved)
+    == target.is_met(Run.new(levels.all[level_index].road, call), levels.all[level_index].target)
 
   level = levels.all[level_index]
   Attempt { call, outcome: target.outcome_of(Run.new(level.road, call), level.target) }
@@ -36,6 +66,11 @@ pub fn Logbook.new(level_index: Size) -> Logbook {
 // Returns none if no logbook of this level could have these calls.
 pub fn Logbook.restore(level_index: Size, calls: [Advice]) -> Logbook? {
   require level_index < levels.all.size
+
+  claim (result is not none) == can_hold(level_index, calls)
+  claim if result is some(logbook) {
+    logbook.level_index == level_index and has_calls(logbook, calls)
+  }
 
   for at, call in calls {
     if not levels.all[level_index].allows(call) or calls[..at].has(call) { return none }
@@ -58,8 +93,16 @@ pub fn Logbook.enter(edit self, call: Advice) {
     @entries == old @entries + [attempt(@level_index, call)]
   }
 
-  if @entries.any(entry => entry.call == call) { return }
-  @entries.push(attempt(@level_index, call))
+  claim any entry in @entries { entry.call == call }
+  claim has_win(self)
+    == (has_win(old self)
+      or target.is_met(
+        Run.new(levels.all[@level_index].road, call),
+        levels.all[@level_index].target,
+      ))
+
+  made = attempt(@level_index, call)
+  if not @entries.has(made) { @entries.push(made) }
 }
 
 // The position of the best entry.
@@ -78,6 +121,29 @@ pub fn Logbook.best(self) -> Size? {
 
 // The stars of the best entry.
 pub fn Logbook.stars(self) -> Stars {
+  claim (result > 0) == has_win(self)
+
+  // Some entry earned them, and none has more.
+  claim result == 0
+    or any entry in @entries { entry.stars(levels.all[@level_index].star_costs) == result }
+  claim every entry in @entries { entry.stars(levels.all[@level_index].star_costs) <= result }
+
   best = @best() else return 0
   @entries[best].stars(levels.all[@level_index].star_costs)
+}
+
+// Whatever calls are added, they never cost a star or make the best call worse.
+pub proof fn more_calls_do_no_harm(before: Logbook, after: Logbook) {
+  require carries_on(before, after)
+
+  claim after.stars() >= before.stars()
+  claim if before.best() is some(was) {
+    after.best() is some(now) and not score.beats(before.entries[was], after.entries[now])
+  }
+}
+
+pub proof fn calls_decide_a_logbook(a: Logbook, b: Logbook, calls: [Advice]) {
+  require a.level_index == b.level_index, has_calls(a, calls), has_calls(b, calls)
+
+  claim a == b
 }

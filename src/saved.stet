@@ -14,3 +14,11 @@ pub data SavedLevel {
 }
 
 pub SavedGame is Json { is_saved = true }
+
+pub fn encode(game: SavedGame) -> List<u8> { json.encode(game).into_bytes() }
+
+pub fn decode(contents: [u8]) -> SavedGame? {
+  json.decode_saved<SavedGame>(contents) catch _ { return none }
+}
+
+claim every game: SavedGame { decode(encode(game)) == game }

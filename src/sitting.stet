@@ -2,10 +2,9 @@
 // the sitting, and the game plays on.
 import file_changes { Snapshot }
 import io
-import json
 import ./file_lock
 import ./game { Game }
-import ./saved { SavedGame }
+import ./saved
 
 // A file that this game is saving in. `expected` is what it held when it was last read or written.
 type SaveFile { path: Path, expected: Snapshot }
@@ -50,12 +49,8 @@ fn SaveFile.write(edit self, take contents: List<u8>) {
   file_lock.renew(@path)
 }
 
-fn encode(game: Game) -> List<u8> { json.encode(game.saved()).into_bytes() }
-
-fn decode(contents: [u8]) -> Game? {
-  kept = json.decode_saved<SavedGame>(contents) catch _ { return none }
-  Game.restore(kept)
-}
+fn encode(game: Game) -> List<u8> { saved.encode(game.saved()) }
+fn decode(contents: [u8]) -> Game? { Game.restore(try saved.decode(contents)) }
 
 // A pipe or a device might never come to an end, so only a plain file is read.
 fn read(path: Path) -> Snapshot {

@@ -81,6 +81,9 @@ pub fn finish_time(run: Run, summit: Int) -> Size? {
 pub data Outcome { verdict: Verdict, stopped: Size, slowest: Speed, finish: Size? }
 
 pub fn outcome_of(run: Run, target: Target) -> Outcome {
+  claim (result.verdict == :dissolved) == is_met(run, target)
+  claim (result.verdict == :too_slow) == not keeps_rolling(run, target)
+
   Outcome {
     verdict: judge(run, target),
     stopped: stopped_count(run),
