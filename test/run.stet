@@ -1,9 +1,14 @@
-// Plays the largest level in the built program, PROGRAM, on a terminal of its own.
+// Plays the largest level in the built program, PROGRAM, on a terminal of its own, with 200 entries
+// in every logbook.
 import exec
+import io
 import net
 import settings
 import tasks
 import extra/tui
+import /src/levels
+import /src/saved { SavedGame, SavedLevel }
+import /src/traffic { Advice }
 
 const down = "\x1b[B"
 const right = "\x1b[C"
@@ -17,7 +22,17 @@ fn wait_for(terminal: net.Conn, edit screen: tui.Pane, text: Str) {
   }
 }
 
+// The heaviest calls take the longest to replay.
+fn long_logbook(level: levels.Level) -> SavedLevel {
+  heaviest = Advice { ..level.solution, speed: levels.slowest_call, seconds: levels.longest_call }
+  calls = List.filled_by(200, later => Advice { ..heaviest, start: level.radio_from + later })
+  SavedLevel { has_seen_bump: false, has_found_cause: false, hints_taken: 0, calls }
+}
+
 fn main() {
+  game = SavedGame { level_index: 0, levels: levels.all.map(long_logbook) }
+  io.save("game.json", saved.encode(game))
+
   program = settings.text("PROGRAM") else panic("PROGRAM isn't set")
   command = exec.any_program(program, ["--save", "game.json"])
   options = exec.Start {
@@ -28,10 +43,12 @@ fn main() {
     input_permit: exec.any_input(),
   }
 
+  began = Clock.monotonic()
   :started(child) = exec.start(command, options) else panic("it didn't start")
   terminal = Exec.stream(child, :input) else panic("it has no terminal")
   var screen = tui.Pane.new(80, 24, 0)
   wait_for(terminal, edit screen, "patrol")
+  if Clock.monotonic() - began > 3s { panic("it took over three seconds to start") }
 
   // Go to the last level, which is the largest, and trace its standstill.
   terminal.add("p\rT".bytes)
@@ -42,9 +59,14 @@ fn main() {
   wait_for(terminal, edit screen, "#11 Earl, at 0:15 ease off to 35 mph for 70 seconds")
   terminal.add("\r".bytes)
   wait_for(terminal, edit screen, "Everyone keeps rolling!")
+  terminal.add("l".bytes)
+  wait_for(terminal, edit screen, "201 #11 Earl")
   terminal.add("q".bytes)
 
   // Read to the end, since it can't end while the terminal's buffer is full.
   while tasks.limit_waits(10s, () => terminal.next()) is not none {}
   if not exec.wait_for_end(child) is :exited(0) { panic("it didn't end cleanly") }
+
+  kept = saved.decode(io.read("game.json")) else panic("it damaged its file")
+  if kept.levels[4].calls.last() != levels.all[4].solution { panic("it didn't save the win") }
 }
