@@ -141,9 +141,3 @@ pub proof fn more_calls_do_no_harm(before: Logbook, after: Logbook) {
     after.best() is some(now) and not score.beats(before.entries[was], after.entries[now])
   }
 }
-
-pub proof fn calls_decide_a_logbook(a: Logbook, b: Logbook, calls: [Advice]) {
-  require a.level_index == b.level_index, has_calls(a, calls), has_calls(b, calls)
-
-  claim a == b
-}
