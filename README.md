@@ -21,12 +21,34 @@ still, and a standstill is a red block. Under the chart is the road at the curso
 | `t`, `T`, `b` | Trace one link of braking, trace them all, or go back a link. |
 | `r` | Open the radio. The arrows choose who and when, `-` and `+` the speed, and `<` and `>` how long to hold it. Enter sends the call and replays, and Esc cancels. |
 | `x` | Withdraw the call. |
+| `l` | Open the level's logbook. The arrows, Page Up and Page Down choose a call, Enter puts it on the chart, and Esc closes the logbook. |
 | Space, `z` | Play or pause, and zoom. |
 | `n`, `p` | Go to the next or the previous level. |
 | `h`, `?`, `q` | Get a hint, list the keys, and quit. |
 
 To win the first level, press Enter, and then `T`, and watch the trail reach the egg truck. Press
 `r`, Home and ↓ twice to call #4 Dolly at 0:00. Press `>` six times, for 50 seconds, and then Enter.
+
+## Cost and stars
+A call costs (55 minus its mph) times its seconds. A win earns one star, or more if it costs at most:
+
+| Level | 1 | 2 | 3 | 4 | 5 |
+|-|-|-|-|-|-|
+| Two stars | 450 | 700 | 450 | 750 | 1000 |
+| Three stars | 250 | 550 | 250 | 500 | 750 |
+
+Each call goes in the level's logbook when its replay finishes, and the heading has the stars of the
+best. A win beats a late call, which beats one that left someone too slow. Wins go by cost, late
+calls by summit time, and the rest by vehicles stopped and then by slowest speed.
+
+## Saving
+Logbooks, marks, revealed bumps, hints and the level you're on are saved as they change, in
+`~/.local/share/jam/save.json`. To use another file, in a folder that exists, run
+`tmp/main --save PATH`. A missing file means a new game. The file has your calls but not their
+results, which are worked out again at each start.
+
+If the file is damaged, can't be read or written, or is in use by another game, it's left as it is.
+You can play on, and the heading says "not saving" until you quit.
 
 ## What's proved
 Of the traffic, for any line of vehicles and any call, and not just for the five levels:
@@ -64,19 +86,32 @@ Of the game, for any moves in any order:
 - A trail is always a chain of causes in the run that's on the chart. The bump only counts as seen
   once you've followed a trail all the way to it, and the cause is only marked as found if that
   trail has a stop on it and doesn't pass through your call.
-- A game begins with no marks, and no move takes one away.
+- A new game begins with no marks. No move takes away a mark or a hint, or changes or removes an
+  entry of a logbook.
+
+Of logbooks and saved games:
+- Finishing a replay leaves its call in the logbook, and no call is there twice.
+- Each entry is a call that the radio can make, with the result of replaying it on its own level,
+  whatever a saved file says. A level is marked as won exactly when one of them meets its target.
+- A call's cost and stars follow the rule above, given the level's two costs.
+- No entry beats the one that's picked as best, and a tie goes to the earlier one. A level's stars
+  are the most that any entry earned, and more calls never lower them or make the best call worse.
+- The bytes that a game saves are never refused, and give back the same level, marks, hints and
+  entries, on the briefing and with no call.
 
 ### Where the proofs stop
-- They're about calls that return. The prover lists one assumption, that `first_state`, `next_state`
-  and `limit_from` do, since claims call them. The simulation makes those same calls, so one that
-  overflowed would panic, and there would be no run to be wrong about.
+- They're about calls that return. The prover lists one assumption, that the parts of the simulation
+  which claims call, such as `next_state` and `attempt`, do. The game makes those same calls, so one
+  that overflowed would panic, and there would be no run to be wrong about.
 - The claims take the vehicles' lengths and abilities, and the formulas for the three limits, from
   src/driving.stet. Beyond what's listed above, they don't say that those are the right ones.
-- They end at the game's state. Nothing is proved of what a key does or what the screen shows.
+- They end at the game's state. Nothing is proved of what a key does, what the screen shows, or how
+  the file is read, written and locked.
+- A saved file is taken at its word on hints, revealed bumps and "cause found".
 
 ## What's only tested
 - Each level opens on a standstill that began at the bump, starts a tenth of a mile or more before
-  the bump, and has a call that meets its target and can be made from the keyboard.
+  the bump, and has a three-star call that can be made from the keyboard.
 - A recorded cause would have slowed the driver just as much with the others taken away, on each
   level and on generated roads.
 - Drivers regain speed once nothing holds them back, and a slowdown deepens along the line.
@@ -86,5 +121,11 @@ Of the game, for any moves in any order:
 - The chart, the words and the keys, including that the sentence about a braking step names its
   recorded cause and the speed which that cause took off, what's said about stops at the end of a
   trail, and the count of vehicles that stopped.
+- The logbook's screen, with the speed, stops and summit time on each line, and the line that gives
+  a call's cost, its stars, whether it's a new best and what the next star takes.
+- Each change reaches the file before it's shown, through kills, power cuts and a failing disk, and
+  a file that's damaged or in use is left alone. If a game stalls for over 0.2 seconds in the middle
+  of a save while a second one starts, the second may be the one that goes on saving.
+- With 200 entries on each level, the game starts within three seconds.
 
 Indexes and arithmetic that aren't proved safe are checked as the game runs.
