@@ -1,8 +1,10 @@
 # Notes
 
 ## Open questions
-- Whose "next star" is offered after a call that's worse than the best? Here it's the level's: the
-  first star that the heading doesn't have yet. So with three stars, none is offered after any call.
+- Should `d` be able to delete a level's best call? The ticket that added `d` makes no exception,
+  but rule 9 says that nothing takes away a star or makes the best call worse, and the ticket doesn't
+  lift it. So rule 9 stands: `d` keeps the best entry, and says why, unless another ties with it.
+  That goes for a miss too, and for a logbook's only entry, so a logbook can't be emptied.
 
 ## Rules that must always hold
 1. No vehicle ever overlaps another.
@@ -18,6 +20,9 @@
 9. Nothing that I do in the game, including quitting and coming back, takes away a mark or a star
    that was saved, or makes a level's best call worse.
 10. Every level has a three-star call that I can make from the keyboard.
+11. Deleting an entry leaves every other entry, on every level, with the same call and result, in
+    the same order.
+12. Once a deletion is saved, that entry doesn't come back unless I send its call again.
 
 ## Other rules
 - Only trucks with a delicate load slow for the bump.
@@ -48,6 +53,11 @@
   in whole mph. A tie goes to the earlier entry.
 - A call is entered when its replay finishes or is skipped. One that's repeated, or put back on the
   chart from the logbook, adds nothing and is never a new best.
+- The next star that's offered is the first one that the level lacks, whichever call is on the chart.
+- After a deletion, later entries move up and are renumbered. The selection goes to the entry that
+  took its place, or else to the last. A deleted call that's sent again is entered at the end.
+- Deleting the call that's on the chart withdraws it, as `x` does. Deleting any other leaves the
+  chart, the cursor and the trail alone.
 - Logbooks, marks, revealed bumps, hints taken and the current level are saved as they change.
 - A file is damaged if it holds anything that the game couldn't have saved, such as nothing at all,
   a call that the radio can't make, or one call twice. None of it is used.
