@@ -48,6 +48,24 @@ pub spec fn carries_on(before: Logbook, after: Logbook) -> Bool {
     and every at, entry in before.entries { after.entries[at] == entry }
 }
 
+// Whether `after` has every entry of `before` but the one at `at`, in the same order, and no
+// others.
+pub spec fn lacks_only(before: Logbook, after: Logbook, at: Int) -> Bool {
+  after.level_index == before.level_index
+    and 0 <= at < before.entries.size
+    and after.entries.size == before.entries.size - 1
+    and every now, entry in after.entries {
+      entry == before.entries[if now < at { now } else { now + 1 }]
+    }
+}
+
+// Whether some other entry is at least as good as the one at `at`.
+pub spec fn can_spare(logbook: Logbook, at: Int) -> Bool {
+  any other, entry in logbook.entries {
+    other != at and not score.beats(logbook.entries[at], entry)
+  }
+}
+
 fn attempt(level_index: Size, call: Advice) -> Attempt {
   claim result.call == call
   claim (result.outcome.verdict == :dissolved)
@@ -103,6 +121,20 @@ pub fn Logbook.enter(edit self, call: Advice) {
 
   made = attempt(@level_index, call)
   if not @entries.has(made) { @entries.push(made) }
+}
+
+// Returns false, and keeps the entry, if the best call would be worse without it.
+pub fn Logbook.delete(edit self, at: Size) -> Bool {
+  require at < @entries.size
+
+  claim result == can_spare(old self, at)
+  claim if result { lacks_only(old self, self, at) } else { identical(self, old self) }
+
+  rank = @entries[at].rank()
+  if @entries.count(entry => entry.rank() <= rank) == 1 { return false }
+
+  _ = @entries.remove(at)
+  true
 }
 
 // The position of the best entry.

@@ -24,3 +24,31 @@ test "a tie goes to the earlier entry, and a repeat adds nothing" {
   expect logbook.entries.map(entry => entry.call) == [first, second]
   expect logbook.best() == 0 and logbook.stars() == 2
 }
+
+// A logbook of calls to #14 at 1:00 on the third level, for 40 mph and each of these lengths.
+fn with_lengths(lengths: [Int]) -> Logbook {
+  var logbook = Logbook.new(2)
+  for seconds in lengths {
+    logbook.enter(Advice { driver: 13, start: 60, speed: 40 * mph, seconds })
+  }
+
+  logbook
+}
+
+test "deleting an entry leaves the others as they were, in order" {
+  var logbook = with_lengths([5, 35, 20, 30])
+  (at, left) = each((0, [35, 20, 30]), (2, [5, 35, 30]), (3, [5, 35, 20]))
+  expect logbook.delete(at) and logbook == with_lengths(left)
+}
+
+test "the best entry is kept, whether it's a win, a late call or a miss" {
+  var logbook = with_lengths(each([5, 35, 40], [5, 30, 20], [5, 20, 10]))
+  before = copy logbook
+  expect logbook.best() == 1 and not logbook.delete(1) and logbook == before
+}
+
+test "the best entry can go if another ties with it, but the last one can't" {
+  var logbook = with_lengths([20, 25])
+  expect logbook.best() == 0 and logbook.delete(0)
+  expect not logbook.delete(0) and logbook == with_lengths([25])
+}
