@@ -22,6 +22,7 @@ still, and a standstill is a red block. Under the chart is the road at the curso
 | `r` | Open the radio. The arrows choose who and when, `-` and `+` the speed, and `<` and `>` how long to hold it. Enter sends the call and replays, and Esc cancels. |
 | `x` | Withdraw the call. |
 | `l` | Open the level's logbook. The arrows, Page Up and Page Down choose a call, Enter puts it on the chart, and Esc closes the logbook. |
+| `d` | In the logbook, delete the selected entry. If its call is on the chart, that's withdrawn. |
 | Space, `z` | Play or pause, and zoom. |
 | `n`, `p` | Go to the next or the previous level. |
 | `h`, `?`, `q` | Get a hint, list the keys, and quit. |
@@ -40,6 +41,9 @@ A call costs (55 minus its mph) times its seconds. A win earns one star, or more
 Each call goes in the level's logbook when its replay finishes, and the heading has the stars of the
 best. A win beats a late call, which beats one that left someone too slow. Wins go by cost, late
 calls by summit time, and the rest by vehicles stopped and then by slowest speed.
+
+You can delete any entry but the best, which only goes if another ties with it. So weeding a logbook
+never costs you a star.
 
 ## Saving
 Logbooks, marks, revealed bumps, hints and the level you're on are saved as they change, in

@@ -8,7 +8,9 @@ import ./target { Outcome, Verdict }
 import ./traffic { Advice, Run }
 
 pub type Motion = paused | playing | tracing | replaying
-pub type Dialog = briefing | help | hints | logbook(selected: Size)
+
+// `is_refused` is whether the player has just tried to delete the selected entry, and couldn't.
+pub type Dialog = briefing | help | hints | logbook(selected: Size, is_refused: Bool)
 
 pub const hint_count = 3
 
@@ -112,8 +114,8 @@ pub type Game {
     }
   }
 
-  // No entry is ever changed or removed.
-  claim every method {
+  // Apart from a deletion, no move changes or removes an entry.
+  claim every method except [delete_entry] {
     every index, book in @logbooks { logbook.carries_on((old @logbooks)[index], book) }
   }
 
@@ -497,13 +499,28 @@ pub fn Game.original_outcome(self) -> Outcome {
   target.outcome_of(@original.value, @level().target)
 }
 
-pub fn Game.open_logbook(edit self) { @dialog = :logbook(selected: @logbook().best() else 0) }
+pub fn Game.open_logbook(edit self) {
+  @dialog = :logbook(selected: @logbook().best() else 0, is_refused: false)
+}
 
 // Closes the logbook, and puts the entry at this position on the chart as its replay left it.
 pub fn Game.chart_entry(edit self, at: Size) {
   @dialog = none
   @start_replay(@logbook().entries[at].call)
   @finish_replay()
+}
+
+// Deletes the entry at this position, if the logbook can spare it, and selects the one in its
+// place.
+pub fn Game.delete_entry(edit self, at: Size) {
+  call = @logbook().entries[at].call
+  if not @logbooks[@level_index].delete(at) {
+    @dialog = :logbook(selected: at, is_refused: true)
+    return
+  }
+
+  if @replay is some(replay) and replay.advice == call { @withdraw_call() }
+  @dialog = :logbook(selected: min(at, @logbook().entries.size - 1), is_refused: false)
 }
 
 // Goes back to the original run.

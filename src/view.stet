@@ -220,18 +220,18 @@ fn show_dialog(edit game: Game, dialog: Dialog) {
     :briefing => game.level().title
     :help => "Keys"
     :hints => "Hints"
-    :logbook(_) => "Logbook"
+    :logbook(_, _) => "Logbook"
   }
 
   // The logbook is as large as it can be without covering the level's stars and target.
-  width: ui.Length = if dialog is :logbook(_) { :fixed(80) } else { :fixed(68) }
-  height: ui.Length = if dialog is :logbook(_) { :percent(84) } else { :fit }
+  width: ui.Length = if dialog is :logbook(_, _) { :fixed(80) } else { :fixed(68) }
+  height: ui.Length = if dialog is :logbook(_, _) { :percent(84) } else { :fit }
   ui.dialog(title, title, width, height, gap: 1, () => {
     match dialog {
       :briefing => show_briefing(edit game)
       :help => show_help()
       :hints => show_hints(edit game)
-      :logbook(selected) => show_logbook(edit game, selected)
+      :logbook(selected, is_refused) => show_logbook(edit game, selected, is_refused)
     }
 
     if ui.is_pressed(:enter) or ui.is_pressed(:escape) or ui.is_pressed(:char(' ')) {
@@ -288,7 +288,7 @@ fn show_hints(edit game: Game) {
   if ui.is_pressed(:char('h')) { game.take_hint() }
 }
 
-fn show_logbook(edit game: Game, selected: Size) {
+fn show_logbook(edit game: Game, selected: Size, is_refused: Bool) {
   costs = game.level().star_costs
   ui.column(() => {
     ui.label(words.no_call_outcome(game))
@@ -303,8 +303,20 @@ fn show_logbook(edit game: Game, selected: Size) {
     return show_keys([("esc", "close")])
   }
 
-  chosen = logbook_view.show_entries(game.logbook(), selected)
-  game.dialog = :logbook(selected: chosen)
-  show_keys([("↑↓ pgup pgdn", "choose"), ("enter", "put it on the chart"), ("esc", "close")])
-  if ui.is_pressed(:enter) { game.chart_entry(chosen) }
+  ui.column(() => {
+    chosen = logbook_view.show_entries(game.logbook(), selected)
+    if chosen != selected { game.dialog = :logbook(selected: chosen, is_refused: false) }
+
+    // This row is there even when it's blank, so that the table doesn't change size.
+    ui.label(if is_refused { words.best_call_stays } else { "" }, style: Style { color: :yellow })
+    show_keys([
+      ("↑↓ pgup pgdn", "choose"),
+      ("enter", "put it on the chart"),
+      ("d", "delete"),
+      ("esc", "close"),
+    ])
+
+    if ui.is_pressed(:enter) { game.chart_entry(chosen) }
+    if ui.is_pressed(:char('d')) { game.delete_entry(chosen) }
+  })
 }

@@ -63,6 +63,8 @@ pub fn score_line(game: Game, call: Advice) -> Text {
   "Cost {score.cost(call)}, {star_count(entry.stars(costs))}. {standing}{next}"
 }
 
+pub const best_call_stays = "Your best call can't be deleted until another is as good."
+
 fn radio_call(call: Advice) -> Text {
   "\"{driver_name(call.driver)}, at {units.clock(call.start)} ease off to {units.speed(call.speed)} for {call.seconds} seconds.\""
 }
