@@ -5,7 +5,11 @@ import server/scenarios {
   HostProcess, becomes_true, main_host, read_file, start_command, write_file,
 }
 import ./main
+import ./traffic { Advice }
 
+const up = "\x1b[A"
+const down = "\x1b[B"
+const right = "\x1b[C"
 const home = "\x1b[H"
 const page_up = "\x1b[5~"
 
@@ -192,5 +196,97 @@ test "whatever fails, a star that was shown while saving is still there next tim
     game = decode(read_file("game") else panic("it's gone")) else panic("it's damaged")
     expect game.logbook().entries[0].call.seconds == 20
     if was_shown { expect game.logbook().stars() == 1 }
+  })
+}
+
+fn saved_calls(level_index: Size) -> List<Advice> {
+  kept = saved.decode(read_file("game") else panic("it's gone")) else panic("it's damaged")
+  kept.levels[level_index].calls
+}
+
+// As the game saved it before entries could be deleted. The calls cost 675, 250, 450 and 150.
+const older_file = """
+  \{"level_index":2,"levels":[
+    \{"has_seen_bump":false,"has_found_cause":false,"hints_taken":0,"calls":[
+      \{"driver":3,"start":10,"speed":400,"seconds":45},
+      \{"driver":2,"start":0,"speed":500,"seconds":50},
+      \{"driver":2,"start":0,"speed":400,"seconds":30},
+      \{"driver":3,"start":51,"speed":250,"seconds":5}]},
+    \{"has_seen_bump":false,"has_found_cause":false,"hints_taken":0,"calls":[]},
+    \{"has_seen_bump":false,"has_found_cause":false,"hints_taken":0,"calls":[]},
+    \{"has_seen_bump":false,"has_found_cause":false,"hints_taken":0,"calls":[]},
+    \{"has_seen_bump":false,"has_found_cause":false,"hints_taken":0,"calls":[]}]}
+  """
+
+test "deletions outlast a kill with the logbook open, and leave other levels alone" with scenarios {
+  on_new_machine(() => {
+    write_file("game", older_file)
+    first_level = saved_calls(0)
+
+    first = start_game()
+    press(first, "\rr{home}]]]]]]{page_up.repeat(3)}{down.repeat(13)}<<<", "#14 Pearl, at 1:00")
+    press(first, "\r\rr>>>\r\rr>\r\rr>\r\rl", "4 #14 Pearl")
+    press(first, "{up.repeat(3)}dd", "2 #14 Pearl   1:00 40 mph  30 s")
+    first.signal(:kill)
+
+    second = start_game()
+    press(second, "\rl", "1 #14 Pearl   1:00 40 mph  25 s  375 8 stopped             4:17")
+    expect screen(second)
+      .contains("2 #14 Pearl   1:00 40 mph  30 s  450 slowest 20 mph        3:25")
+    expect saved_calls(2).size == 2 and is_saving(second)
+    press(second, " pp\rl", "4 #4 Dolly    0:51 25 mph   5 s  150")
+    expect saved_calls(0) == first_level
+  })
+}
+
+test "an entry can be deleted while not saving, and the file is left as it is" with scenarios {
+  on_new_machine(() => {
+    write_file("game", "hello")
+    game = start_game()
+    press(game, "\r{draft}]>>>>>\r\r", "Cost 675, one star.")
+    press(game, "r]]]]{right}---{"<".repeat(8)}\r\rl", "2 #4 Dolly    0:51 25 mph   5 s  150")
+    game.type_text("{down}d")
+    expect becomes_true(10s, () => not screen(game).contains("2 #4 Dolly"))
+    expect screen(game).contains("1 #4 Dolly    0:10 40 mph  45 s  675")
+    quit(game)
+    expect read_file("game") == "hello"
+  })
+}
+
+test "a second game that still has a deleted entry doesn't bring it back" with scenarios {
+  on_new_machine(() => {
+    first = start_game()
+    press(first, "\r{miss}r>>>\r\r", "★☆☆")
+    second = start_game()
+    press(first, "l{up}d", "1 #4 Dolly    0:00 40 mph  35 s")
+    quit(first)
+
+    press(second, "\rl{up}\rn", "Level 2 of 5")
+    quit(second)
+    expect saved_calls(0).map(call => call.seconds) == [35]
+  })
+}
+
+test "whatever fails, a deletion that was shown while saving stays, and takes nothing else"
+    with scenarios {
+  set_time_limit(120s)
+  on_new_machine(() => {
+    first = start_game()
+    press(first, "\r{miss}r>>>\r\r", "★☆☆")
+    quit(first)
+
+    var was_shown = false
+    simulate(() => {
+      games = List.filled_by(2, _ => start_command("--save game", has_terminal: true))
+      games[0].type_text("\rl{up}d")
+      games[1].type_text("\rh")
+      scenarios.wait(2s)
+      was_shown =
+        screen(games[0]).contains("1 #4 Dolly    0:00 40 mph  35 s") and is_saving(games[0])
+      for game in games { game.signal(:kill) }
+    })
+
+    lengths = saved_calls(0).map(call => call.seconds)
+    expect lengths == [35] or (lengths == [20, 35] and not was_shown)
   })
 }
