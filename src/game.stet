@@ -119,6 +119,26 @@ pub type Game {
     every index, book in @logbooks { logbook.carries_on((old @logbooks)[index], book) }
   }
 
+  // A call only gets into a logbook from the chart, and only gets on the chart from the logbook or
+  // by being sent. So one that's in neither place stays away until it's sent again.
+  claim every method {
+    every index, book in @logbooks {
+      every entry in book.entries {
+        logbook.has_call((old @logbooks)[index], entry.call)
+          or (index == old @level_index
+            and old @replay is some(replay)
+            and replay.advice == entry.call)
+      }
+    }
+  }
+
+  claim every method except [send_call, start_replay] {
+    if @replay is some(replay) and replay.advice is some(call) {
+      @level_index == old @level_index
+        and (@replay == old @replay or logbook.has_call((old @logbooks)[@level_index], call))
+    }
+  }
+
   // No mark or hint is ever taken away.
   claim every method {
     every index, progress in @progress_by_level {
@@ -513,6 +533,31 @@ pub fn Game.chart_entry(edit self, at: Size) {
 // Deletes the entry at this position, if the logbook can spare it, and selects the one in its
 // place.
 pub fn Game.delete_entry(edit self, at: Size) {
+  spec before = (old @logbooks)[old @level_index]
+  spec is_allowed = logbook.can_spare(before, at)
+
+  // Just that entry goes, and no other level is touched.
+  claim @level_index == old @level_index and @progress_by_level == old @progress_by_level
+  claim every index, book in @logbooks {
+    if is_allowed and index == @level_index {
+      logbook.lacks_only(before, book, at)
+    } else {
+      book == (old @logbooks)[index]
+    }
+  }
+
+  // Its call is left neither in the logbook nor on the chart. Any other call stays on the chart.
+  claim if is_allowed {
+    not logbook.has_call(@logbooks[@level_index], before.entries[at].call)
+  }
+
+  claim @cursor == old @cursor
+  claim if is_allowed and old @replay is some(replay) and replay.advice == before.entries[at].call {
+    @replay is none and @trail is none
+  } else {
+    @replay == old @replay and @trail == old @trail
+  }
+
   call = @logbook().entries[at].call
   if not @logbooks[@level_index].delete(at) {
     @dialog = :logbook(selected: at, is_refused: true)

@@ -37,6 +37,10 @@ pub spec fn has_calls(logbook: Logbook, calls: [Advice]) -> Bool {
     and every at, call in calls { logbook.entries[at].call == call }
 }
 
+pub spec fn has_call(logbook: Logbook, call: Advice) -> Bool {
+  any entry in logbook.entries { entry.call == call }
+}
+
 pub spec fn has_win(logbook: Logbook) -> Bool {
   any entry in logbook.entries { entry.outcome.verdict == :dissolved }
 }
@@ -129,6 +133,7 @@ pub fn Logbook.delete(edit self, at: Size) -> Bool {
 
   claim result == can_spare(old self, at)
   claim if result { lacks_only(old self, self, at) } else { identical(self, old self) }
+  claim has_win(self) == has_win(old self)
 
   rank = @entries[at].rank()
   if @entries.count(entry => entry.rank() <= rank) == 1 { return false }
@@ -171,5 +176,22 @@ pub proof fn more_calls_do_no_harm(before: Logbook, after: Logbook) {
   claim after.stars() >= before.stars()
   claim if before.best() is some(was) {
     after.best() is some(now) and not score.beats(before.entries[was], after.entries[now])
+  }
+}
+
+// Nor does a deletion that's allowed.
+pub proof fn deleting_does_no_harm(before: Logbook, after: Logbook, at: Size) {
+  require lacks_only(before, after, at) and can_spare(before, at)
+
+  claim after.stars() == before.stars()
+  claim before.best() is some(was)
+    and after.best() is some(now)
+    and not score.beats(before.entries[was], after.entries[now])
+
+  // Every other entry is still there, so that leaves one that's as good as the old best.
+  prove every was, entry in before.entries {
+    if was != at {
+      after.entries[if was < at { was } else { was - 1 }] == entry
+    }
   }
 }
