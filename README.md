@@ -90,8 +90,8 @@ Of the game, for any moves in any order:
 - A trail is always a chain of causes in the run that's on the chart. The bump only counts as seen
   once you've followed a trail all the way to it, and the cause is only marked as found if that
   trail has a stop on it and doesn't pass through your call.
-- A new game begins with no marks. No move takes away a mark or a hint, or changes or removes an
-  entry of a logbook.
+- A new game begins with no marks. No move takes away a mark or a hint, and none but a deletion
+  changes or removes an entry of a logbook.
 
 Of logbooks and saved games:
 - Finishing a replay leaves its call in the logbook, and no call is there twice.
@@ -100,6 +100,13 @@ Of logbooks and saved games:
 - A call's cost and stars follow the rule above, given the level's two costs.
 - No entry beats the one that's picked as best, and a tie goes to the earlier one. A level's stars
   are the most that any entry earned, and more calls never lower them or make the best call worse.
+- An entry is deleted on request exactly when another is at least as good, so a deletion never
+  changes a level's stars or makes its best call worse. Every other entry, on every level, keeps its
+  call, its result and its order.
+- A deleted call is withdrawn if it's on the chart. Any other stays there with its trail, and the
+  cursor doesn't move.
+- A call only gets into a logbook from the chart, and only onto the chart from the logbook or by
+  being sent. So a deleted one stays away until it's sent again.
 - The bytes that a game saves are never refused, and give back the same level, marks, hints and
   entries, on the briefing and with no call.
 
@@ -127,9 +134,11 @@ Of logbooks and saved games:
   trail, and the count of vehicles that stopped.
 - The logbook's screen, with the speed, stops and summit time on each line, and the line that gives
   a call's cost, its stars, whether it's a new best and what the next star takes.
+- Which entry `d` deletes, and which is selected afterward.
 - Each change reaches the file before it's shown, through kills, power cuts and a failing disk, and
   a file that's damaged or in use is left alone. If a game stalls for over 0.2 seconds in the middle
   of a save while a second one starts, the second may be the one that goes on saving.
-- With 200 entries on each level, the game starts within three seconds.
+- With 200 entries on each level, the game starts within three seconds, and twenty deletions take
+  under four.
 
 Indexes and arithmetic that aren't proved safe are checked as the game runs.
