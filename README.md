@@ -64,7 +64,8 @@ Of the traffic, for any line of vehicles and any call, and not just for the five
   on a driver, who slows to the tightest, or as near to it as the brakes allow. That one is the
   cause, and a tie goes to the vehicle ahead, and then to the bump.
 - The vehicle ahead is only blamed while it's slower or too close, or while the driver is still
-  overreacting to it. It also has to have braked since it was last leaving them undisturbed.
+  overreacting to it. Once they've stopped braking for it, and it's cruising at a comfortable
+  distance, it isn't blamed until it brakes again.
 - The bump is only blamed by a delicate load that's within a tenth of a mile of it and hasn't
   cleared it, and the radio only by the called driver during the call.
 - While a call lasts, its driver loses at least half a mile an hour each second until they're down
@@ -78,8 +79,7 @@ Of the traffic, for any line of vehicles and any call, and not just for the five
 - Two runs on one road with the same call are identical. With different calls, they're identical
   until a call starts, and ahead of the called drivers throughout.
 - A run is judged to meet its target exactly when nobody ever drops below the target speed and
-  everyone has reached the summit by the deadline. Its lowest speed and the time at which everyone
-  is over the summit are worked out correctly.
+  everyone has reached the summit by the deadline.
 
 Of the game, for any moves in any order:
 - The original and the replay are both of the level's own road, and only the replay has a call.
@@ -95,8 +95,8 @@ Of the game, for any moves in any order:
 
 Of logbooks and saved games:
 - Finishing a replay leaves its call in the logbook, and no call is there twice.
-- Each entry is a call that the radio can make, with the result of replaying it on its own level,
-  whatever a saved file says. A level is marked as won exactly when one of them meets its target.
+- Each entry is a call that the radio can make. It counts as a win exactly when its replay meets the
+  level's target, whatever a saved file says. A level is marked as won exactly when an entry wins.
 - A call's cost and stars follow the rule above, given the level's two costs.
 - No entry beats the one that's picked as best, and a tie goes to the earlier one. A level's stars
   are the most that any entry earned, and more calls never lower them or make the best call worse.
@@ -105,16 +105,19 @@ Of logbooks and saved games:
   call, its result and its order.
 - A deleted call is withdrawn if it's on the chart. Any other stays there with its trail, and the
   cursor doesn't move.
-- A call only gets into a logbook from the chart, and only onto the chart from the logbook or by
-  being sent. So a deleted one stays away until it's sent again.
-- The bytes that a game saves are never refused, and give back the same level, marks, hints and
-  entries, on the briefing and with no call.
+- A deleted call stays out of the logbook and off the chart until it's sent again. If the game is
+  "not saving", that only lasts until you quit.
+- What a game saves is never taken for a damaged file. It gives back the same marks, hints and
+  entries, and opens on the same level's briefing, with no call on the chart.
 
 ### Where the proofs stop
-- They're about calls that return. The prover lists one assumption, that the parts of the simulation
-  which claims call, such as `next_state` and `attempt`, do. The game makes those same calls, so one
-  that overflowed would panic, and there would be no run to be wrong about.
-- The claims take the vehicles' lengths and abilities, and the formulas for the three limits, from
+- It isn't proved that a trail ends where the trouble really began. It stops at any braking for the
+  bump, however slight, even if your call or another truck had already slowed that driver. So a jam
+  of your own making can be blamed on the bump, and earn "cause found". REVIEWS.md has a case.
+- A run's slowest speed and summit time are proved to be found correctly, but copying them into a
+  result is only tested, as is counting the vehicles that stopped. Misses are ranked by those three.
+- They assume that working out a run doesn't crash, as it would if a number overflowed.
+- They take the vehicles' lengths and abilities, and the formulas for the three limits, from
   src/driving.stet. Beyond what's listed above, they don't say that those are the right ones.
 - They end at the game's state. Nothing is proved of what a key does, what the screen shows, or how
   the file is read, written and locked.
