@@ -49,3 +49,56 @@ Few calls have their own wave blamed wholly on the bump: 31 of the 261,650 misse
 - A sweep of calls to the first 20 drivers of each level. Each too-slow replay was traced from its
   slowest spot, and compared with the run with no call and the run with no bump.
 - Not tried: a game that stalls in mid-save while a second one starts, which README.md names.
+
+## 2027-01-08, at beea7c5
+One more bug, also in tracing. The code hasn't changed since the review above, so that one's bug and
+questions still stand.
+
+### Bug: a second jam, behind a driver whom your call holds back, is said to be "in spite of your call"
+**Input.** In a new game, on level 1, send #12, 1:30, 15, 95. Move to #22 Faye at 3:03, who has
+"Slowed from 28 mph to a stop", and press `T`.
+
+**The right answer.** The trail names the call, as having begun this wave or at least added to it,
+and so earns no mark. Rule 4 says that the reasons always lead to where the trouble began. The call
+catches #12 as she pulls out of the first wave, and holds her at 15 mph. The trucks behind catch up
+with her, and a new wave starts. With no call there's no such wave: #13 last brakes at 1:22 and #22
+at 1:57, and at 3:03 #22 is doing 34 mph and gaining.
+
+**What it did.** The trail reaches #13 at 2:28, jumps back 69 seconds to #12's braking at 1:19, which
+is before the call, and follows the first wave to the egg truck. No link names the call. The game
+says "This wave began at the bump, in spite of your call", and "cause found" is ticked and saved.
+On #12 at 2:40, it says only "Holding a steady speed."
+
+These end with the same words and the same mark:
+
+| Level | Call | Press `T` from the stop of | That driver's speed then, with no call |
+|-|-|-|-|
+| 3 | #20, 1:58, 10, 55 | #27 at 3:10 | 26 mph |
+| 4 | #11, 1:12, 20, 95 | #28 at 3:58 | 48 mph |
+| 5 | #40, 3:30, 25, 120 | #73 at 6:32 | 53 mph |
+
+This isn't the bug above. Here the bump really did slow its truck, and the called driver never
+brakes for the call. So the mark keeps to the letter of NOTES.md, which only withholds it if a link
+"is braking for the call".
+
+On levels 1 to 4, 11,469 of the 5,062,608 possible calls never make their driver brake, and yet stop
+someone over 30 seconds after that driver's last braking with no call. None is on level 2. The
+cursor never lands on such a stop when the replay ends, so the player has to move there.
+
+### What else was tried, with no bug found
+- A sweep in a separate model of the traffic and the trails, which gave the count above. Each case
+  above was then played in the built game. The sweep took every call on levels 1 to 4, and 417,690
+  spread over all of level 5's radios, and traced every stop. No stop that comes at the same time
+  and place with no call was traced to the call. In no too-slow replay was a cruising vehicle blamed.
+  No replay that kept everyone rolling got too slow when it was run for 400 seconds more.
+- In the built game: each level's opening trail, and the call that its three hints give, which wins.
+  Also a call at the last second, in the close-up; deleting an entry in the middle of `T`; and two
+  tied best calls far down a logbook of 200, of which one is deleted while the other is on the chart.
+- The gap that README.md names. A game was stalled for two seconds in mid-save while a second one
+  started. The second took over, the first said "not saving", and no saved call was lost.
+- Two games started at the same instant, twelve times, on a missing file and on a sound one. Just
+  one went on saving each time, and the other said that it wasn't.
+- Ctrl-Z during a replay, with a second game before `fg`; Ctrl-C; a closed terminal; no terminal;
+  and bad arguments.
+- Level 5 on large terminals. Its opening trail takes 4 seconds at 80 by 24, 5 at 240 by 67, and 16
+  at 480 by 135.
