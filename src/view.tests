@@ -596,3 +596,81 @@ test "when the best call is deleted, the one that tied with it is best" {
   expect player.costs() == [675, 450] and player.heading().contains("★★☆")
   expect player.score_line().starts_with("Cost 450, two stars. Entry 2 stays best.")
 }
+
+// The driver with this number on the screen, at this time.
+fn spot(number: Size, minutes: Size, seconds: Size) -> Spot {
+  Spot { driver: number - 1, second: minutes * 60 + seconds }
+}
+
+fn Player.go_to(edit self, to: Spot) {
+  @game.move_driver(to.driver - @game.cursor.driver)
+  @game.move_time(to.second - @game.cursor.second)
+}
+
+// Presses T at this spot, and returns the links that it followed.
+fn Player.trace_from(edit self, start: Spot) -> List<Spot> {
+  @go_to(start)
+  @press("T")
+  while @game.motion == :tracing { @game.tick() }
+  (@game.trail else panic("there's no trail")).followed()
+}
+
+// Whether this is a whole line of the screen, and no line is cut off.
+fn Player.sees(edit self, line: Str) -> Bool {
+  screen = @screen()
+  screen.lines().any(shown => shown.trim() == line) and not screen.contains("…")
+}
+
+fn Player.sees_bump(edit self) -> Bool { @screen().contains("┄bump") }
+fn Player.has_found_cause(edit self) -> Bool { @heading().contains("[x] cause found") }
+
+const own_call = "This wave began with your own call. Press r to change it."
+
+test "a bump that did almost nothing is one more link, and isn't revealed" {
+  var player = Player.new(3)
+  player.try_call(5, 30, 20, 45)
+  expect player.game.cursor == spot(30, 2, 8) and player.game.state().speed == 0
+
+  player.press("t".repeat(23))
+  expect player.game.cursor == spot(7, 1, 16)
+  expect player.sees("Slowed a little, to nurse the load over a speed bump.")
+  expect player.sees("Link 24. Press t to see why they were slow already, or T to follow it all.")
+
+  for link in [spot(7, 1, 15), spot(6, 1, 14), spot(5, 1, 13)] {
+    player.press("t")
+    expect player.game.cursor == link
+  }
+
+  expect player.sees(own_call) and not player.sees_bump() and not player.has_found_cause()
+}
+
+test "a trail passes a bump that only finished what the call began" {
+  var player = Player.new(2)
+  player.try_call(11, 52, 30, 120)
+  links = player.trace_from(spot(31, 2, 13))
+  expect links.last_items(2) == [spot(11, 1, 28), spot(11, 1, 27)]
+  expect player.sees(own_call) and not player.sees_bump() and not player.has_found_cause()
+}
+
+test "a trail passes one truck at the bump, to end at another that began the wave" {
+  var player = Player.new(3)
+  player.try_call(7, 42, 40, 120)
+  links = player.trace_from(spot(17, 1, 41))
+  expect links.has(spot(7, 1, 12)) and links.last() == spot(2, 0, 51)
+  expect player.sees_bump()
+}
+
+test "a trail passes a bump that took off 2.5 of 30 mph" {
+  var player = Player.new(3)
+  player.try_call(6, 33, 25, 95)
+  links = player.trace_from(spot(30, 2, 8))
+  expect links.has(spot(7, 1, 16)) and links.last() == spot(6, 1, 13)
+  expect player.sees(own_call) and not player.sees_bump() and not player.has_found_cause()
+}
+
+test "a trail ends at a bump that took off 3.9 of 25 mph" {
+  var player = Player.new()
+  player.try_call(1, 15, 25, 70)
+  expect player.trace_from(spot(14, 1, 24)).last() == spot(2, 0, 49)
+  expect player.sees_bump()
+}
