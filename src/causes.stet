@@ -1,5 +1,5 @@
 // Following a driver's braking back to what began it.
-import ./driving { State, cruising_speed }
+import ./driving { Cause, State, cruising_speed }
 import ./traffic { Run }
 
 // One driver at one second, which is a point on the chart.
@@ -36,23 +36,25 @@ spec fn has_braked_since(run: Run, spot: Spot, since: Int) -> Bool {
     and every second in since + 1..=spot.second { track[second].cause == track[spot.second].cause }
 }
 
-spec fn taken_off_by_call(track: [State], until: Int) -> Int {
+spec fn taken_off_by(cause: Cause, track: [State], until: Int) -> Int {
   range_list(1, until + 1).sum(second => {
-    if track[second].cause == :advice { track[second - 1].speed - track[second].speed } else { 0 }
+    if track[second].cause == cause { track[second - 1].speed - track[second].speed } else { 0 }
   })
 }
 
-// Whether a wave may be said to begin at this braking step. The bump sets a speed of its own, but
-// the call only takes a little off each second. So a call is the origin only if it has taken off at
-// least half of what the driver is short of cruising.
+// Whether a wave may be said to begin at this braking step. Of the speed that the driver is short
+// of cruising, the bump has to have taken off at least a tenth, and the call at least half.
 spec fn is_origin(run: Run, spot: Spot) -> Bool {
   now = recorded_at(run, spot)
-  by_call = taken_off_by_call(run.tracks[spot.driver], spot.second)
-  now.cause == :bump or (now.cause == :advice and 2 * by_call >= cruising_speed - now.speed)
+  track = run.tracks[spot.driver]
+  shortfall = cruising_speed - now.speed
+  (now.cause == :bump and 10 * taken_off_by(:bump, track, spot.second) >= shortfall)
+    or (now.cause == :advice and 2 * taken_off_by(:advice, track, spot.second) >= shortfall)
 }
 
 // Whether `prompt` is the latest braking that the driver at `braking` could have seen ahead. Where
-// a call only added to a slowdown, it's their own latest braking before the call took over.
+// the call or the bump only added to a slowdown, it's their own latest braking before that took
+// over.
 spec fn is_prompted_by(run: Run, braking: Spot, prompt: Spot) -> Bool {
   if recorded_at(run, braking).cause == :vehicle_ahead {
     return is_latest_braking(run, prompt, braking.driver - 1, braking.second - 1)
@@ -122,7 +124,7 @@ fn prompt_of(run: Run, braking: Spot) -> Spot? {
 
 // How much speed the call has taken off this driver so far.
 fn speed_lost_to_call(run: Run, spot: Spot) -> Int {
-  claim result == taken_off_by_call(run.tracks[spot.driver], spot.second)
+  claim result == taken_off_by(:advice, run.tracks[spot.driver], spot.second)
 
   track = run.tracks[spot.driver]
   var lost = 0
@@ -140,7 +142,7 @@ proof fn a_call_alone_is_the_origin(run: Run, driver: Size, second: Size) {
   decreases second
 
   spec track = run.tracks[driver]
-  claim taken_off_by_call(track, second) >= cruising_speed - track[second].speed
+  claim taken_off_by(:advice, track, second) >= cruising_speed - track[second].speed
     or any earlier in 0..=second { track[earlier].cause is some(:vehicle_ahead | :bump) }
 
   if second > 0 { a_call_alone_is_the_origin(run, driver, second - 1) }

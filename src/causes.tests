@@ -142,3 +142,13 @@ test "a heavy call is still the origin if the wave interrupts it for a moment" {
   expect origin.driver == 2 and state_at(run, origin).cause == :advice
   expect state_at(run, before_braking(run, origin)).cause == :vehicle_ahead
 }
+
+test "with no call, each level's trails end at the first braking for the bump that they reach" {
+  run = Run.new(levels.all[each(0..levels.all.size)].road, none)
+  for driver, track in run.tracks {
+    for second, state in track {
+      spot = Spot { driver, second }
+      if state.cause == :bump { expect chain_from(run, spot) == [spot] }
+    }
+  }
+}
