@@ -23,6 +23,8 @@
 11. Deleting an entry leaves every other entry, on every level, with the same call and result, in
     the same order.
 12. Once a deletion is saved, that entry doesn't come back unless I send its call again.
+13. Every trail ends at my call or at the bump, and never at a bump that took off less than a tenth
+    of what its driver is short of 55 mph.
 
 ## Other rules
 - Only trucks with a delicate load slow for the bump.
@@ -33,9 +35,11 @@
 - Any loss of speed counts as braking, even without the pedal. If several things hold a driver back,
   the tightest is the cause, and a tie goes to the vehicle ahead, and then to the bump.
 - Tracing goes to the latest braking of the vehicle ahead, so it follows the bottom of the wave.
-- A call began a wave if it took off at least half of the speed that its driver has lost. Otherwise
-  the trail goes on to the bump, and the game says that the call added to the wave.
-- The bump isn't drawn until a trail has reached it. The cause counts as found only if a link of
+- A call began a wave if it took off at least half of the speed that its driver has lost. Slighter
+  braking for the call, or for the bump (rule 13), is one more link, and the trail goes on to what
+  had slowed that driver before. Both count all that they've taken off that driver so far.
+- If a trail ends at the bump and a link is braking for the call, the call "added to" the wave.
+- The bump isn't drawn until a trail has ended at it. The cause counts as found only if a link of
   that trail is a stop, in the original or in a replay, and none is braking for the call. You can
   win a level without finding it.
 - A delicate load that's gaining speed can reach the bump 0.1 mph above its load's speed.

@@ -111,41 +111,43 @@ fn prompt_of(run: Run, braking: Spot) -> Spot? {
   }
 
   now = state_at(run, braking)
-  earlier = match now.cause else never {
+  cause = now.cause else never
+  shortfall = cruising_speed - now.speed
+  earlier = match cause {
     :vehicle_ahead => Spot { driver: braking.driver - 1, second: braking.second - 1 }
-    :bump => return none
-    :advice if 2 * speed_lost_to_call(run, braking) >= cruising_speed - now.speed => return none
-    :advice => before_braking(run, braking)
+    :bump if 10 * speed_lost_to(:bump, run, braking) >= shortfall => return none
+    :advice if 2 * speed_lost_to(:advice, run, braking) >= shortfall => return none
+    :bump | :advice => before_braking(run, braking)
   }
 
-  proof a_call_alone_is_the_origin(run, braking.driver, braking.second)
+  proof a_cause_alone_takes_all(cause, run, braking.driver, braking.second)
   last_braking(run, earlier)
 }
 
-// How much speed the call has taken off this driver so far.
-fn speed_lost_to_call(run: Run, spot: Spot) -> Int {
-  claim result == taken_off_by(:advice, run.tracks[spot.driver], spot.second)
+// How much speed this cause has taken off this driver so far.
+fn speed_lost_to(cause: Cause, run: Run, spot: Spot) -> Int {
+  claim result == taken_off_by(cause, run.tracks[spot.driver], spot.second)
 
   track = run.tracks[spot.driver]
   var lost = 0
   for second in 1..spot.second + 1 {
-    if track[second].cause == :advice { lost += track[second - 1].speed - track[second].speed }
+    if track[second].cause == cause { lost += track[second - 1].speed - track[second].speed }
   }
 
   lost
 }
 
-// Until a driver brakes for something else, the call accounts for all of the speed that they've
+// Until a driver brakes for something else, one cause accounts for all of the speed that they've
 // lost.
-proof fn a_call_alone_is_the_origin(run: Run, driver: Size, second: Size) {
+proof fn a_cause_alone_takes_all(cause: Cause, run: Run, driver: Size, second: Size) {
   require driver < run.tracks.size, second <= run.road.seconds
   decreases second
 
   spec track = run.tracks[driver]
-  claim taken_off_by(:advice, track, second) >= cruising_speed - track[second].speed
-    or any earlier in 0..=second { track[earlier].cause is some(:vehicle_ahead | :bump) }
+  claim taken_off_by(cause, track, second) >= cruising_speed - track[second].speed
+    or any earlier in 0..=second { track[earlier].cause is some(other) and other != cause }
 
-  if second > 0 { a_call_alone_is_the_origin(run, driver, second - 1) }
+  if second > 0 { a_cause_alone_takes_all(cause, run, driver, second - 1) }
 }
 
 // The last moment before the driver began to brake for this spot's cause.

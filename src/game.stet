@@ -399,7 +399,7 @@ fn Game.go_to_link(edit self, at: Size) {
   edit trail = @trail else panic("there's no trail to follow")
   trail.at = at
   @cursor = trail.links[at]
-  if @state().cause != :bump { return }
+  if not trail.is_at_origin() or @state().cause != :bump { return }
 
   @progress_by_level[@level_index].has_seen_bump = true
 

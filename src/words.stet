@@ -133,10 +133,10 @@ pub fn coaching(game: Game) -> Text {
   if game.motion == :replaying and game.run().advice is some(call) { return radio_call(call) }
   if game.trail_at_cursor() is some(trail) {
     if trail.is_at_origin() { return at_origin(game) }
-    question = if game.state().cause == :advice {
-      "they were slow already"
-    } else {
+    question = if game.state().cause == :vehicle_ahead {
       "that driver slowed"
+    } else {
+      "they were slow already"
     }
 
     return "Link {trail.at + 1}. Press t to see why {question}, or T to follow it all."
