@@ -625,6 +625,9 @@ fn Player.sees_bump(edit self) -> Bool { @screen().contains("┄bump") }
 fn Player.has_found_cause(edit self) -> Bool { @heading().contains("[x] cause found") }
 
 const own_call = "This wave began with your own call. Press r to change it."
+const added_to = "This wave began at the bump, and your call added to it. Press r to change it."
+const changed = "This trail ends at the bump, but your call changed the wave. Press r to retry."
+const in_spite = "This wave began at the bump, in spite of your call. Press r to change it."
 
 test "a bump that did almost nothing is one more link, and isn't revealed" {
   var player = Player.new(3)
@@ -657,7 +660,7 @@ test "a trail passes one truck at the bump, to end at another that began the wav
   player.try_call(7, 42, 40, 120)
   links = player.trace_from(spot(17, 1, 41))
   expect links.has(spot(7, 1, 12)) and links.last() == spot(2, 0, 51)
-  expect player.sees_bump()
+  expect player.sees(changed) and player.sees_bump() and not player.has_found_cause()
 }
 
 test "a trail passes a bump that took off 2.5 of 30 mph" {
@@ -672,5 +675,41 @@ test "a trail ends at a bump that took off 3.9 of 25 mph" {
   var player = Player.new()
   player.try_call(1, 15, 25, 70)
   expect player.trace_from(spot(14, 1, 24)).last() == spot(2, 0, 49)
-  expect player.sees_bump()
+  expect player.sees(changed) and player.sees_bump() and not player.has_found_cause()
+}
+
+test "of two jams in one replay, only the one that the call left alone finds the cause" {
+  var player = Player.new()
+  player.try_call(12, 90, 15, 95)
+  expect player.trace_from(spot(22, 3, 3)).last() == spot(2, 0, 45)
+  expect player.sees(changed) and player.sees_bump() and not player.has_found_cause()
+
+  expect player.trace_from(spot(14, 1, 26)).last() == spot(2, 0, 45)
+  expect player.sees(in_spite) and player.has_found_cause()
+}
+
+test "a second jam, behind a driver whom the call holds back, isn't in spite of the call" {
+  (level_index, (number, start, speed, seconds), stop, origin) = each(
+    (2, (20, 118, 10, 55), spot(27, 3, 10), spot(11, 1, 21)),
+    (3, (11, 72, 20, 95), spot(28, 3, 58), spot(2, 0, 51)),
+    (3, (13, 102, 20, 80), spot(27, 3, 49), spot(2, 0, 51)),
+    (4, (40, 210, 25, 120), spot(73, 6, 32), spot(7, 1, 14)),
+  )
+  var player = Player.new(level_index)
+  player.try_call(number, start, speed, seconds)
+  expect player.trace_from(stop).last() == origin
+  expect player.sees(changed) and player.sees_bump() and not player.has_found_cause()
+}
+
+test "a wave can come in spite of a call, be added to by it, or begin with it" {
+  (level_index, (number, start, speed, seconds), line) = each(
+    (0, (4, 60, 40, 45), in_spite),
+    (0, (4, 51, 25, 5), added_to),
+    (1, (11, 58, 20, 120), own_call),
+  )
+  var player = Player.new(level_index)
+  player.try_call(number, start, speed, seconds)
+  _ = player.trace_from(player.game.cursor)
+  expect player.sees(line)
+  expect player.sees_bump() == (line != own_call) and player.has_found_cause() == (line == in_spite)
 }
