@@ -99,7 +99,7 @@ pub type Game {
   }
 
   // The bump is only revealed by following a trail all the way to it, and that only finds the cause
-  // if the trail has a stop on it, and doesn't pass through the player's call.
+  // if the trail has a stop on it, and the player's call made no difference to it.
   claim every method {
     run = charted(@original, @replay, @draft)
     every index, progress in @progress_by_level {
@@ -109,7 +109,7 @@ pub type Game {
         index == @level_index
           and @trail is some(trail)
           and is_at_bump(run, trail, @cursor)
-          and if is_newly_found { explains_a_stop(run, trail) }
+          and if is_newly_found { explains_a_stop(run, @original.value, trail) }
       }
     }
   }
@@ -158,14 +158,25 @@ spec fn is_at_bump(run: Run, trail: Trail, cursor: Spot) -> Bool {
     and causes.recorded_at(run, cursor).cause == :bump
 }
 
-// Whether one link of the trail is a stop, and none is braking for the call.
-spec fn explains_a_stop(run: Run, trail: Trail) -> Bool {
+// Whether one link of the trail is a stop, none is braking for the call, and all are as with no call.
+spec fn explains_a_stop(run: Run, original: Run, trail: Trail) -> Bool {
   (any link in trail.links {
     causes.is_in(run, link) and causes.recorded_at(run, link).speed == 0
   })
     and every link in trail.links {
       causes.is_in(run, link) and causes.recorded_at(run, link).cause != :advice
     }
+    and is_as_in_original(run, original, trail)
+}
+
+// Whether each link's driver has the same place and speed at that second in both runs.
+spec fn is_as_in_original(run: Run, original: Run, trail: Trail) -> Bool {
+  every link in trail.links {
+    causes.is_in(run, link)
+      and causes.is_in(original, link)
+      and causes.recorded_at(run, link).position == causes.recorded_at(original, link).position
+      and causes.recorded_at(run, link).speed == causes.recorded_at(original, link).speed
+  }
 }
 
 pub fn Game.new(level_index: Size = 0) -> Game {
@@ -389,10 +400,10 @@ pub fn Game.has_call_on_trail(self) -> Bool {
 }
 
 fn Game.go_to_link(edit self, at: Size) {
-  // Following a trail from a stop to the bump does find the cause, unless the call is on it.
+  // Following a trail from a stop to the bump does find the cause, unless the call had a part in it.
   claim if @trail is some(trail)
       and is_at_bump(@run(), trail, @cursor)
-      and explains_a_stop(@run(), trail) {
+      and explains_a_stop(@run(), @original.value, trail) {
     @progress_by_level[@level_index].has_found_cause
   }
 

@@ -1,5 +1,6 @@
 import ./driving { mph }
 import ./levels
+import ./traffic { Run }
 
 // A level, just after the replay of this call.
 fn after_replay(call: Advice, level_index: Size = 0) -> Game {
@@ -121,6 +122,48 @@ test "the speed that a sentence says was lost is what its own cause took off" (c
     is_slight = from == units.speed(now.speed)
     expect story(game).starts_with(if is_slight { "Slowed a little" } else { "Slowed from {from}" })
   }
+}
+
+// Traces from each stop, and from each driver's last braking, in a game that has no marks yet.
+fn expect_each_trail_to_end_fairly(replayed: Game) {
+  run = replayed.run()
+  no_call = Run.new(run.road, none)
+  for driver, track in run.tracks {
+    last_braking = track.find_last_where(state => state.cause is not none)
+    for second, state in track {
+      if state.cause is none or (state.speed > 0 and second != last_braking) { continue }
+      var game = copy replayed
+      game.go_to(driver, second)
+      game.trace_all()
+
+      links = game.trail?.links else panic("there's no trail")
+      states = links.map(link => run.tracks[link.driver][link.second])
+      states_with_no_call = links.map(link => no_call.tracks[link.driver][link.second])
+      is_at_bump = game.state().cause == :bump
+      has_call = states.any(link => link.cause == :advice)
+      is_same = states.map(link => (link.position, link.speed))
+        == states_with_no_call.map(link => (link.position, link.speed))
+
+      line = coaching(game)
+      expect line.contains("your own call") == not is_at_bump
+      expect line.contains("your call added to it") == (is_at_bump and has_call)
+      expect line.contains("your call changed the wave") == not (has_call or is_same)
+      expect line.contains("in spite of your call") == (is_same and not has_call)
+      expect game.progress().has_seen_bump == is_at_bump
+      expect game.progress().has_found_cause
+        == (line.contains("in spite of") and states.any(link => link.speed == 0))
+    }
+  }
+}
+
+test "a wave is only in spite of a call that made no difference to its trail" (call: CloseCall) {
+  set_time_limit(120s)
+  expect_each_trail_to_end_fairly(call.replayed())
+}
+
+test "a call that helped has changed the wave too" {
+  level_index = each(0..levels.all.size)
+  expect_each_trail_to_end_fairly(after_replay(levels.all[level_index].solution, level_index))
 }
 
 test "a jam that a call barely touched is traced through the call, to the bump" {
