@@ -25,6 +25,8 @@
 12. Once a deletion is saved, that entry doesn't come back unless I send its call again.
 13. Every trail ends at my call or at the bump, and never at a bump that took off less than a tenth
     of what its driver is short of 55 mph.
+14. In a replay, I'm only told "in spite of your call", and only earn "cause found", if every link
+    of the trail has the same place and speed at that second with no call.
 
 ## Other rules
 - Only trucks with a delicate load slow for the bump.
@@ -38,10 +40,12 @@
 - A call began a wave if it took off at least half of the speed that its driver has lost. Slighter
   braking for the call, or for the bump (rule 13), is one more link, and the trail goes on to what
   had slowed that driver before. Both count all that they've taken off that driver so far.
-- If a trail ends at the bump and a link is braking for the call, the call "added to" the wave.
+- When a trail in a replay ends at the bump, the call "added to" the wave if a link is braking for
+  it. Failing that, it "changed the wave" if any link's place or speed differs with no call, even if
+  the call helped. Otherwise the wave came "in spite of" it.
 - The bump isn't drawn until a trail has ended at it. The cause counts as found only if a link of
-  that trail is a stop, in the original or in a replay, and none is braking for the call. You can
-  win a level without finding it.
+  that trail is a stop, either in the original or "in spite of" a call. You can win a level without
+  finding it.
 - A delicate load that's gaining speed can reach the bump 0.1 mph above its load's speed.
 - A call asks for 10 to 50 mph, for 5 to 120 seconds, each in steps of 5. A new call replaces the
   last one, and you may try as often as you like.

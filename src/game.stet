@@ -20,6 +20,9 @@ pub data Trail { links: List<Spot>, at: Size } where at < links.size
 pub fn Trail.followed(self) -> [Spot] { @links[..@at + 1] }
 pub fn Trail.is_at_origin(self) -> Bool { @at == @links.size - 1 }
 
+// What the call did to a wave, as far as a trail shows.
+pub type CallEffect = added_to | changed
+
 // What the player has achieved in one level.
 pub data Progress {
   has_seen_bump: Bool = false,
@@ -158,15 +161,20 @@ spec fn is_at_bump(run: Run, trail: Trail, cursor: Spot) -> Bool {
     and causes.recorded_at(run, cursor).cause == :bump
 }
 
-// Whether one link of the trail is a stop, none is braking for the call, and all are as with no call.
+// Whether one link of the trail is a stop, and the call had no part in any.
 spec fn explains_a_stop(run: Run, original: Run, trail: Trail) -> Bool {
   (any link in trail.links {
     causes.is_in(run, link) and causes.recorded_at(run, link).speed == 0
   })
-    and every link in trail.links {
-      causes.is_in(run, link) and causes.recorded_at(run, link).cause != :advice
-    }
+    and avoids_call(run, trail)
     and is_as_in_original(run, original, trail)
+}
+
+// Whether no link of the trail is braking for the call.
+spec fn avoids_call(run: Run, trail: Trail) -> Bool {
+  every link in trail.links {
+    causes.is_in(run, link) and causes.recorded_at(run, link).cause != :advice
+  }
 }
 
 // Whether each link's driver has the same place and speed at that second in both runs.
@@ -395,12 +403,29 @@ pub fn Game.does_anyone_on_trail_stop(self) -> Bool {
   trail.links.any(link => @run().tracks[link.driver].any(state => state.speed == 0))
 }
 
-pub fn Game.has_call_on_trail(self) -> Bool {
-  @trail is some(trail) and trail.links.any(link => causes.state_at(@run(), link).cause == :advice)
+// Returns none if the call made no difference to the trail. A driver can be held back, or spared,
+// without braking for the call, so it takes the original to tell.
+pub fn Game.call_effect(self) -> CallEffect? {
+  claim if @trail is some(trail) {
+    (result == :added_to) == (not avoids_call(@run(), trail))
+      and (result is none)
+        == (avoids_call(@run(), trail) and is_as_in_original(@run(), @original.value, trail))
+  }
+
+  links = (try @trail).links
+  if links.any(link => causes.state_at(@run(), link).cause == :advice) { return :added_to }
+
+  for link in links {
+    now = causes.state_at(@run(), link)
+    with_no_call = causes.state_at(@original.value, link)
+    if now.position != with_no_call.position or now.speed != with_no_call.speed { return :changed }
+  }
+
+  none
 }
 
 fn Game.go_to_link(edit self, at: Size) {
-  // Following a trail from a stop to the bump does find the cause, unless the call had a part in it.
+  // Following a trail from a stop to the bump does find the cause, unless the call affected it.
   claim if @trail is some(trail)
       and is_at_bump(@run(), trail, @cursor)
       and explains_a_stop(@run(), @original.value, trail) {
@@ -414,8 +439,8 @@ fn Game.go_to_link(edit self, at: Size) {
 
   @progress_by_level[@level_index].has_seen_bump = true
 
-  // A call can deepen a harmless wave into a standstill, and that one isn't the level's jam.
-  if @standstill_on_trail() is not none and not @has_call_on_trail() {
+  // A call can make a standstill of its own, and that one isn't the level's jam.
+  if @standstill_on_trail() is not none and @call_effect() is none {
     @progress_by_level[@level_index].has_found_cause = true
   }
 }

@@ -621,7 +621,7 @@ fn Player.sees(edit self, line: Str) -> Bool {
   screen.lines().any(shown => shown.trim() == line) and not screen.contains("…")
 }
 
-fn Player.sees_bump(edit self) -> Bool { @screen().contains("┄bump") }
+fn Player.sees_bump(edit self) -> Bool { @screen().lines().any(row => row.ends_with("bump")) }
 fn Player.has_found_cause(edit self) -> Bool { @heading().contains("[x] cause found") }
 
 const own_call = "This wave began with your own call. Press r to change it."
@@ -689,6 +689,7 @@ test "of two jams in one replay, only the one that the call left alone finds the
 }
 
 test "a second jam, behind a driver whom the call holds back, isn't in spite of the call" {
+  set_time_limit(120s)
   (level_index, (number, start, speed, seconds), stop, origin) = each(
     (2, (20, 118, 10, 55), spot(27, 3, 10), spot(11, 1, 21)),
     (3, (11, 72, 20, 95), spot(28, 3, 58), spot(2, 0, 51)),

@@ -179,12 +179,14 @@ fn at_origin(game: Game) -> Text {
     return "This wave began with your own call. Press r to change it."
   }
 
-  if game.has_call_on_trail() {
-    return "This wave began at the bump, and your call added to it. Press r to change it."
-  }
-
   if game.run().advice is not none {
-    return "This wave began at the bump, in spite of your call. Press r to change it."
+    return match game.call_effect() {
+      some(:added_to) =>
+        "This wave began at the bump, and your call added to it. Press r to change it."
+      some(:changed) =>
+        "This trail ends at the bump, but your call changed the wave. Press r to retry."
+      none => "This wave began at the bump, in spite of your call. Press r to change it."
+    }
   }
 
   stop = game.standstill_on_trail() else {
