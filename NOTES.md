@@ -46,6 +46,8 @@
 - The bump isn't drawn until a trail has ended at it. The cause counts as found only if a link of
   that trail is a stop, either in the original or "in spite of" a call. You can win a level without
   finding it.
+- A steady speed is "as you asked on the radio" if it's exactly the call's speed, during the call,
+  even if the bump or the vehicle ahead would hold the driver there too.
 - A delicate load that's gaining speed can reach the bump 0.1 mph above its load's speed.
 - A call asks for 10 to 50 mph, for 5 to 120 seconds, each in steps of 5. A new call replaces the
   last one, and you may try as often as you like.

@@ -92,7 +92,7 @@ spec fn is_driven(
 }
 
 // This is the only way in which advice reaches a driver.
-fn advised_speed(advice: Advice?, driver: Size, second: Size) -> Speed? {
+pub fn advised_speed(advice: Advice?, driver: Size, second: Size) -> Speed? {
   call = try advice
   if call.driver == driver and 0 <= second - call.start < call.seconds { call.speed } else { none }
 }

@@ -107,9 +107,18 @@ pub fn story(game: Game) -> Text {
   if state.gear_wait > 0 { return "Off the brakes, but still looking for a gear." }
 
   before = game.run().tracks[game.cursor.driver][game.cursor.second - 1]
-  if state.speed == before.speed { return "Holding a steady speed." }
+  if state.speed == before.speed { return holding(game) }
   kind = game.level().road.vehicles[game.cursor.driver].kind
   "Regaining speed. This {kind.label} needs {(10 * driving.mph).ceil_div(kind.acceleration)} seconds for each 10 mph."
+}
+
+fn holding(game: Game) -> Text {
+  speed = game.state().speed
+
+  // A driver's speed comes from the advice that they had a second earlier.
+  advised = traffic.advised_speed(game.run().advice, game.cursor.driver, game.cursor.second - 1)
+  if advised != speed { return "Holding a steady speed." }
+  "Holding {units.speed(speed)}, {reason(game, :advice)}."
 }
 
 fn braking(game: Game) -> Text {

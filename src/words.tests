@@ -124,6 +124,28 @@ test "the speed that a sentence says was lost is what its own cause took off" (c
   }
 }
 
+test "a driver is holding the call's speed up to its last second, and the one behind isn't" {
+  var game = after_replay(Advice { driver: 11, start: 90, speed: 15 * mph, seconds: 95 })
+  game.go_to(11, each(160, 185))
+  expect story(game) == "Holding 15 mph, as you asked on the radio."
+  game.go_to(12, 160)
+  expect story(game) == "Holding a steady speed."
+  game.go_to(11, 186)
+  expect story(game).starts_with("Regaining speed.")
+}
+
+// With no call, the bump holds the egg truck at 30 mph from 0:45 to 0:47.
+test "a steady speed isn't put down to a call that hasn't begun, or that asks for another" {
+  (start, speed, line) = each(
+    (46, 30, "Holding 30 mph, as you asked on the radio."),
+    (47, 30, "Holding a steady speed."),
+    (46, 35, "Holding a steady speed."),
+  )
+  var game = after_replay(Advice { driver: 1, start, speed: speed * mph, seconds: 5 })
+  game.go_to(1, 47)
+  expect story(game) == line
+}
+
 // Traces from each stop, and from each driver's last braking, in a game that has no marks yet.
 fn expect_each_trail_to_end_fairly(replayed: Game) {
   run = replayed.run()
