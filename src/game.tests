@@ -128,3 +128,15 @@ test "anything else that no game could have saved is refused" {
 
   expect Game.restore(kept) is none
 }
+
+// This call's trail can't earn either mark, but a file may have been given them for it.
+test "a saved game opens with its marks, however they were earned" {
+  blank = `{"has_seen_bump":false,"has_found_cause":false,"hints_taken":0,"calls":[]}`
+  marked = `{"has_seen_bump":true,"has_found_cause":true,"hints_taken":0,`
+    + `"calls":[{"driver":4,"start":30,"speed":200,"seconds":45}]}`
+  file = `{"level_index":3,"levels":[` + "{blank},{blank},{blank},{marked},{blank}" + `]}`
+  kept = saved.decode(file) else panic("it's damaged")
+  restored = Game.restore(kept) else panic("it was refused")
+  expect restored.progress() == Progress { has_seen_bump: true, has_found_cause: true }
+  expect saved.encode(restored.saved()) == file.bytes
+}
