@@ -1,16 +1,14 @@
 # Notes
 
 ## Open questions
-- Should `d` be able to delete a level's best call? The ticket that added `d` makes no exception,
-  but rule 9 says that nothing takes away a star or makes the best call worse, and the ticket doesn't
-  lift it. So rule 9 stands: `d` keeps the best entry, and says why, unless another ties with it.
-  That goes for a miss too, and for a logbook's only entry, so a logbook can't be emptied.
+None.
 
 ## Rules that must always hold
 1. No vehicle ever overlaps another.
 2. No vehicle gains speed faster than it's able to.
 3. Every time a driver slows down, the game can tell me why, and the reason is true.
-4. Following the reasons always leads back to where the trouble began.
+4. Following the reasons always leads back to where the trouble began, as far as the half and the
+   tenth can tell. README.md gives their limits.
 5. A replay differs from the original only through my call: nothing changes before it, or ahead of
    the driver I called, and the same call always gives the same replay.
 6. Every level starts with a standstill, and can be won with one call that I can make.
@@ -37,12 +35,8 @@
 - Any loss of speed counts as braking, even without the pedal. If several things hold a driver back,
   the tightest is the cause, and a tie goes to the vehicle ahead, and then to the bump.
 - Tracing goes to the latest braking of the vehicle ahead, so it follows the bottom of the wave.
-- A call began a wave if it took off at least half of the speed that its driver has lost. Slighter
-  braking for the call, or for the bump (rule 13), is one more link, and the trail goes on to what
-  had slowed that driver before. Both count all that they've taken off that driver so far.
-- When a trail in a replay ends at the bump, the call "added to" the wave if a link is braking for
-  it. Failing that, it "changed the wave" if any link's place or speed differs with no call, even if
-  the call helped. Otherwise the wave came "in spite of" it.
+- A call began a wave if it took off at least half of the speed that its driver has lost. The half
+  and the tenth count all that was taken off so far, even with other braking in between.
 - The bump isn't drawn until a trail has ended at it. The cause counts as found only if a link of
   that trail is a stop, either in the original or "in spite of" a call. You can win a level without
   finding it.
@@ -64,6 +58,7 @@
 - A call is entered when its replay finishes or is skipped. One that's repeated, or put back on the
   chart from the logbook, adds nothing and is never a new best.
 - The next star that's offered is the first one that the level lacks, whichever call is on the chart.
+- `d` keeps a best entry that no other ties with, even a miss or a logbook's only entry (rule 9).
 - After a deletion, later entries move up and are renumbered. The selection goes to the entry that
   took its place, or else to the last. A deleted call that's sent again is entered at the end.
 - Deleting the call that's on the chart withdraws it, as `x` does. Deleting any other leaves the

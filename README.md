@@ -30,6 +30,25 @@ still, and a standstill is a red block. Under the chart is the road at the curso
 To win the first level, press Enter, and then `T`, and watch the trail reach the egg truck. Press
 `r`, Home and ↓ twice to call #4 Dolly at 0:00. Press `>` six times, for 50 seconds, and then Enter.
 
+## Where a trail ends
+Take the speed that a braking driver is short of 55 mph. A trail ends at your call if the call has
+so far taken off at least half of that, and at the bump if the bump has taken off at least a tenth.
+Slighter braking for either is one more link, and the trail goes on to what had slowed the driver
+before. Only a trail that ends at the bump reveals it. In a replay, it gets the first of these that
+fits:
+
+| If | You're told |
+|-|-|
+| A link is braking for your call | "your call added to it" |
+| A link's driver would have had another place or speed with no call, even a worse one | "your call changed the wave" |
+| Neither | "in spite of your call" |
+
+Only the last can earn "cause found", and only if the trail has a stop on it.
+
+Blame can't always be split exactly. A trail follows only braking, so it has no link for a driver
+being kept from speeding up. And the half and the tenth can blame your call for a jam that was
+coming anyway, or the bump for one that your call would have made alone.
+
 ## Cost and stars
 A call costs (55 minus its mph) times its seconds. A win earns one star, or more if it costs at most:
 
@@ -54,6 +73,10 @@ results, which are worked out again at each start.
 If the file is damaged, can't be read or written, or is in use by another game, it's left as it is.
 You can play on, and the heading says "not saving" until you quit.
 
+If `~/.local/share/jam/save.json` is a link to a file in another folder, the game opens as new, with
+"not saving". Your stars aren't lost, since that file is left as it is. To use it, give its own path
+to `--save`, or make the `jam` folder a link to the folder that has your `save.json`.
+
 ## What's proved
 Of the traffic, for any line of vehicles and any call, and not just for the five levels:
 - No vehicle ever overlaps or passes another.
@@ -75,7 +98,8 @@ Of the traffic, for any line of vehicles and any call, and not just for the five
 - A chain of causes begins at the driver's latest braking, goes from there to the latest earlier
   braking of the vehicle ahead, and always ends at the bump or at your call.
 - It only ends at your call if the call took off at least half of the speed that its driver is short
-  of cruising. Otherwise it goes on to what had slowed that driver before.
+  of cruising, and at the bump if the bump took off at least a tenth. Otherwise it goes on to what
+  had slowed that driver before.
 - Two runs on one road with the same call are identical. With different calls, they're identical
   until a call starts, and ahead of the called drivers throughout.
 - A run is judged to meet its target exactly when nobody ever drops below the target speed and
@@ -88,8 +112,11 @@ Of the game, for any moves in any order:
 - A level is only marked as won by a replay of its own road that meets its own target, and finishing
   such a replay does mark it.
 - A trail is always a chain of causes in the run that's on the chart. The bump only counts as seen
-  once you've followed a trail all the way to it, and the cause is only marked as found if that
-  trail has a stop on it and doesn't pass through your call.
+  once you've followed a trail to its end at the bump. The cause is only marked as found if that
+  trail has a stop on it, no link is braking for your call, and every link has the same place and
+  speed at that second with no call.
+- Your call counts as adding to a trail's wave, changing it or neither just as the table above says.
+  Showing the right sentence for each is only tested.
 - A new game begins with no marks. No move takes away a mark or a hint, and none but a deletion
   changes or removes an entry of a logbook.
 
@@ -111,9 +138,8 @@ Of logbooks and saved games:
   entries, and opens on the same level's briefing, with no call on the chart.
 
 ### Where the proofs stop
-- It isn't proved that a trail ends where the trouble really began. It stops at any braking for the
-  bump, however slight, even if your call or another truck had already slowed that driver. So a jam
-  of your own making can be blamed on the bump, and earn "cause found". REVIEWS.md has a case.
+- It isn't proved that a trail ends where the trouble really began. It only keeps to the half and
+  the tenth, whose limits are under "Where a trail ends".
 - A run's slowest speed and summit time are proved to be found correctly, but copying them into a
   result is only tested, as is counting the vehicles that stopped. Misses are ranked by those three.
 - They assume that working out a run doesn't crash, as it would if a number overflowed.
@@ -129,12 +155,14 @@ Of logbooks and saved games:
 - A recorded cause would have slowed the driver just as much with the others taken away, on each
   level and on generated roads.
 - Drivers regain speed once nothing holds them back, and a slowdown deepens along the line.
-- A stop that comes at the same time and place with no call isn't traced to your call. That's
-  tried with calls that barely slow their driver, on the first four levels.
+- A stop that comes at the same time and place with no call isn't traced to a call that barely slows
+  its driver. That's tried on the first four levels.
+- With no call, each level's trails end at the first braking for the bump that they reach.
 - Tracing does reach the end of a trail and find the cause, and a replay does play to its finish.
 - The chart, the words and the keys, including that the sentence about a braking step names its
-  recorded cause and the speed which that cause took off, what's said about stops at the end of a
-  trail, and the count of vehicles that stopped.
+  recorded cause and the speed which that cause took off, what's said about stops and your call at
+  the end of a trail, when a steady speed is put down to your call, and the count of vehicles that
+  stopped.
 - The logbook's screen, with the speed, stops and summit time on each line, and the line that gives
   a call's cost, its stars, whether it's a new best and what the next star takes.
 - Which entry `d` deletes, and which is selected afterward.

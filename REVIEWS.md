@@ -1,4 +1,5 @@
 # Reviews
+Both bugs below have since been fixed, and the owner has settled the three questions.
 
 ## 2027-01-08, at 92e0adb
 One bug, in tracing. A call is written as driver, start, mph, seconds.
