@@ -4,6 +4,7 @@ import extra/tui
 import server/scenarios {
   HostProcess, becomes_true, main_host, read_file, start_command, write_file,
 }
+import ./levels { Level }
 import ./main
 import ./traffic { Advice }
 
@@ -65,6 +66,39 @@ test "a killed game loses nothing but the call whose replay hadn't finished" wit
     press(second, " pp\r", "Level 1 of 5: Nothing in the Way ★☆☆")
     expect screen(second).contains("[x] cause found [x] jam dissolved")
     expect screen(second).contains("┄bump")
+  })
+}
+
+// The keys that open the radio and draft this call, wherever the cursor is and whatever the last
+// call was. Each setting is turned all the way down, and then up to where it belongs.
+fn keys_to_draft(call: Advice, level: Level) -> Text {
+  vehicles = level.road.vehicles
+  radios_ahead = vehicles[..call.driver].count(vehicle => vehicle.has_radio)
+  driver = down + page_up.repeat(vehicles.size.ceil_div(10)) + down.repeat(radios_ahead)
+  start = home + right.repeat(call.start)
+  speed = "-".repeat(10) + "+".repeat((call.speed - levels.slowest_call) / levels.speed_step)
+  length = "<".repeat(25) + ">".repeat((call.seconds - levels.shortest_call) / levels.seconds_step)
+  "r{driver}{start}{speed}{length}"
+}
+
+test "winning every level earns a big ten-four, which is still there next time" with scenarios {
+  set_time_limit(120s)
+  next_level = "Everyone keeps rolling! Press n for the next level."
+  ten_four = "Everyone keeps rolling, on every climb. That's a big ten-four!"
+  on_new_machine(() => {
+    first = start_game()
+    for index, level in levels.all {
+      line = if index < 4 { next_level } else { ten_four }
+      press(first, "\r{keys_to_draft(level.solution, level)}\r\r", line)
+      press(first, "n", "enter go on")
+    }
+
+    quit(first)
+
+    second = start_game()
+    press(second, "\rl\r", ten_four)
+    expect screen(second).contains("Level 1 of 5")
+    expect screen(second).contains("Replay: slowest 27 mph, all over the summit by 2:28")
   })
 }
 

@@ -714,3 +714,61 @@ test "a wave can come in spite of a call, be added to by it, or begin with it" {
   expect player.sees(line)
   expect player.sees_bump() == (line != own_call) and player.has_found_cause() == (line == in_spite)
 }
+
+test "Page Up and Page Down move by ten drivers, and each is told as they are" {
+  var player = Player { game: Game.new(), session: ui.Session.new((80, 24)) }
+  for (keys, driver, story) in [
+    (" ", "#24 Opal", "Standing still, with no crash and no roadworks ahead."),
+    (page_up, "#14 Pearl", "Regaining speed. This empty truck needs 9 seconds for each 10 mph."),
+    (page_up.repeat(2), "#1 Walt", "Cruising."),
+    (page_down, "#11 Earl", "Regaining speed. This loaded truck needs 20 seconds for each 10 mph."),
+  ] {
+    player.press(keys)
+    expect player.screen().contains("1:48  ·  {driver},") and player.sees(story)
+  }
+}
+
+test "the radio's keys work without Shift" {
+  var player = Player.new()
+  player.press("r=..,")
+  expect player.sees(`Radio: "#24 Opal, at 1:48 ease off to 45 mph for 25 seconds." Cost 250.`)
+  expect player.sees("The blue line is your plan. Start early, and hold it till the wave is gone.")
+}
+
+test "commands do nothing during a replay, and Space skips to its result" {
+  var player = Player.new()
+  player.press("r=..,\r")
+  before = copy player.game
+  for key in ["x", "n", "t", "r", "?", "h"] {
+    player.press(key)
+    expect player.game == before and player.screen().contains("Replay: on its way…")
+  }
+
+  player.press(" ")
+  expect player.sees("Replay: 11 brought to a stop, all over the summit by 3:47")
+  expect player.game.cursor == spot(14, 1, 26)
+}
+
+test "off the end of the trail that found the cause, the player is told to use the radio" {
+  var player = Player.new()
+  _ = player.trace_from(player.game.cursor)
+  player.press(right)
+  expect player.screen().contains("0:46  ·  #2 Marge,")
+  expect player.sees("Off the brakes, but still looking for a gear.")
+  expect player.sees("Press r to radio a driver. One who eases off early leaves room for the wave.")
+}
+
+test "a result says so if someone never reaches the summit" {
+  var player = Player.new()
+  player.try_call(24, 180, 10, 120)
+  expect player.sees("Replay: 11 brought to a stop, still on the climb at 4:10")
+  expect player.score_line() == "Cost 5400, no stars. A new best! The next star takes a win."
+}
+
+test "while drafting, Page Up and Page Down stop at the first and last drivers with radios" {
+  var player = Player.new(1)
+  player.press("r{page_up}")
+  expect player.screen().contains(`Radio: "#11 Earl,`)
+  player.press(page_down)
+  expect player.screen().contains(`Radio: "#29 Kofi,`)
+}
