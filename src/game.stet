@@ -23,18 +23,16 @@ pub fn Trail.is_at_origin(self) -> Bool { @at == @links.size - 1 }
 // What the call did to a wave, as far as a trail shows.
 pub type CallEffect = added_to | changed
 
-// What the player has achieved in one level.
+// What the player has learned of one level. Whether they've won it is up to its logbook.
 pub data Progress {
   has_seen_bump: Bool = false,
   has_found_cause: Bool = false,
-  has_won: Bool = false,
   hints_taken: Size = 0,
 }
 
 spec fn keeps_marks(before: Progress, after: Progress) -> Bool {
   (after.has_seen_bump or not before.has_seen_bump)
     and (after.has_found_cause or not before.has_found_cause)
-    and (after.has_won or not before.has_won)
     and after.hints_taken >= before.hints_taken
 }
 
@@ -79,21 +77,18 @@ pub type Game {
     causes.is_chain(charted(@original, @replay, @draft), trail.links)
   }
 
-  // Each level has its own logbook, and is marked as won just if that has a win.
+  // Each level has its own logbook.
   claim @logbooks.size == levels.all.size
-  claim every index, book in @logbooks {
-    book.level_index == index and @progress_by_level[index].has_won == logbook.has_win(book)
-  }
+  claim every index, book in @logbooks { book.level_index == index }
 
   claim every progress in @progress_by_level {
     progress.hints_taken <= hint_count and if progress.has_found_cause { progress.has_seen_bump }
   }
 
-  // Only the level that's being played is ever marked as won, and only by a replay that meets its
-  // target.
+  // Only the level that's being played is ever won, and only by a replay that meets its target.
   claim every method {
-    every index, progress in @progress_by_level {
-      if progress.has_won and not (old @progress_by_level)[index].has_won {
+    every index, book in @logbooks {
+      if logbook.has_win(book) and not logbook.has_win((old @logbooks)[index]) {
         index == @level_index
           and @replay is some(replay)
           and target.is_met(replay.value, levels.all[index].target)
@@ -146,6 +141,7 @@ pub type Game {
   claim every method {
     every index, progress in @progress_by_level {
       keeps_marks((old @progress_by_level)[index], progress)
+        and if logbook.has_win((old @logbooks)[index]) { logbook.has_win(@logbooks[index]) }
     }
   }
 
@@ -190,8 +186,10 @@ spec fn is_as_in_original(run: Run, original: Run, trail: Trail) -> Bool {
 pub fn Game.new(level_index: Size = 0) -> Game {
   claim result.level_index == level_index
   claim every progress in result.progress_by_level {
-    not (progress.has_won or progress.has_found_cause or progress.has_seen_bump)
+    not (progress.has_found_cause or progress.has_seen_bump)
   }
+
+  claim every book in result.logbooks { not logbook.has_win(book) }
 
   original = Run.new(levels.all[level_index].road, none)
   Game { level_index, cursor: levels.opening_spot(original), original: Frozen.of(original) }
@@ -233,15 +231,12 @@ pub fn Game.restore(kept: SavedGame) -> Game? {
     if level.hints_taken > hint_count { return none }
     if level.has_found_cause and not level.has_seen_bump { return none }
 
-    restored = try Logbook.restore(index, level.calls)
+    logbooks.push(try Logbook.restore(index, level.calls))
     progress_by_level.push(Progress {
       has_seen_bump: level.has_seen_bump,
       has_found_cause: level.has_found_cause,
-      has_won: restored.stars() > 0,
       hints_taken: level.hints_taken,
     })
-
-    logbooks.push(restored)
   }
 
   Game { ..Game.new(kept.level_index), progress_by_level, logbooks }
@@ -302,7 +297,13 @@ pub fn Game.progress(self) -> Progress { @progress_by_level[@level_index] }
 
 pub fn Game.logbook(self) -> read Logbook { @logbooks[@level_index] }
 
-pub fn Game.has_won_every_level(self) -> Bool { @progress_by_level.all(level => level.has_won) }
+pub fn Game.has_won(self) -> Bool {
+  claim result == logbook.has_win(@logbooks[@level_index])
+
+  @logbook().is_won()
+}
+
+pub fn Game.has_won_every_level(self) -> Bool { @logbooks.all(book => book.is_won()) }
 
 // Where the bump is, once a trail has led to it.
 pub fn Game.known_bump(self) -> Int? {
@@ -524,7 +525,7 @@ pub fn Game.finish_replay(edit self) {
   claim if old @motion == :replaying
       and old @replay is some(replay)
       and target.is_met(replay.value, levels.all[@level_index].target) {
-    @progress_by_level[@level_index].has_won
+    logbook.has_win(@logbooks[@level_index])
   }
 
   // Its call is in the logbook afterward.
@@ -534,15 +535,13 @@ pub fn Game.finish_replay(edit self) {
 
   if @motion != :replaying { return }
   @motion = :paused
-  verdict = @verdict()
   call = @run().advice else panic("a replay always has a call")
   best_before = @logbook().best()
   @logbooks[@level_index].enter(call)
-  if verdict == :dissolved { @progress_by_level[@level_index].has_won = true }
   @is_new_best = @logbook().best() != best_before
 
   run = @run()
-  @cursor = if verdict == :too_slow {
+  @cursor = if @verdict() == :too_slow {
     target.slowest_spot(run)
   } else {
     finish = target.finish_time(run, @level().target.summit)

@@ -74,8 +74,8 @@ test "a restored game has all that was earned, and opens on its briefing with no
   game = played_game()
   restored = Game.restore(game.saved()) else panic("it was refused")
   expect restored.progress_by_level == game.progress_by_level and restored.logbooks == game.logbooks
-  expect restored.progress_by_level[0]
-    == Progress { has_seen_bump: true, has_found_cause: true, has_won: true }
+  expect restored.progress_by_level[0] == Progress { has_seen_bump: true, has_found_cause: true }
+  expect restored.logbooks[0].is_won()
   expect restored.level_index == 1 and restored.dialog == :briefing
   expect restored.run().advice is none
 }
@@ -90,7 +90,7 @@ test "a winning call that's edited in the file no longer wins" {
   var kept = played_game().saved()
   kept.levels[0].calls[0].seconds = 5
   restored = Game.restore(kept) else panic("it was refused")
-  expect restored.logbooks[0].stars() == 0 and not restored.progress_by_level[0].has_won
+  expect restored.logbooks[0].stars() == 0 and not restored.logbooks[0].is_won()
 }
 
 test "a call that the player couldn't have entered is refused" {

@@ -156,6 +156,12 @@ pub fn Logbook.best(self) -> Size? {
   @entries.find_min_by(entry => entry.rank())
 }
 
+pub fn Logbook.is_won(self) -> Bool {
+  claim result == has_win(self)
+
+  @entries.any(entry => entry.outcome.verdict == :dissolved)
+}
+
 // The stars of the best entry.
 pub fn Logbook.stars(self) -> Stars {
   claim (result > 0) == has_win(self)

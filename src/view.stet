@@ -84,7 +84,7 @@ fn show_heading(game: Game, is_saving: Bool) {
     ui.label(" {words.star_row(game.logbook().stars())}", style: star_style)
     ui.spacer()
     show_mark("cause found", game.progress().has_found_cause)
-    show_mark("jam dissolved", game.progress().has_won)
+    show_mark("jam dissolved", game.has_won())
   })
 
   ui.row(() => {

@@ -172,11 +172,11 @@ test "a replay plays from the start, and only then gives its result" {
   var player = Player.new()
   player.call(levels.all[0].solution)
   player.wait(10)
-  expect player.game.cursor == Spot { driver: 3, second: 20 } and not player.game.progress().has_won
+  expect player.game.cursor == Spot { driver: 3, second: 20 } and not player.game.has_won()
   expect player.screen().contains("\"#4 Dolly, at 0:10 ease off to 40 mph for 45 seconds.\"")
   player.wait(115)
   expect player.screen().contains("Replay: slowest 27 mph, all over the summit by 2:28")
-  expect player.game.progress().has_won
+  expect player.game.has_won()
 }
 
 test "a call that fails shows where, and can be changed or withdrawn" {
@@ -185,7 +185,7 @@ test "a call that fails shows where, and can be changed or withdrawn" {
   player.call(late)
   player.press("\r")
   expect player.game.state().speed == 0 and player.screen().contains("Someone got too slow")
-  expect not player.game.progress().has_won
+  expect not player.game.has_won()
 
   player.press("r")
   expect player.game.drafted_advice() == late and player.game.run().advice is none
@@ -199,7 +199,7 @@ test "making everyone crawl doesn't win" {
   var player = Player.new()
   player.call(Advice { driver: 2, start: 0, speed: 100, seconds: 120 })
   player.press("\r")
-  expect not player.game.progress().has_won
+  expect not player.game.has_won()
 }
 
 test "a driver with no radio can't be called, and the arrows skip such drivers" {
@@ -271,7 +271,7 @@ test "no keys break the game's rules, or win it without a call that meets the ta
   var player = Player.new(level % levels.all.size)
   if begins_with_solution { player.call(player.game.level().solution) }
   for choice in choices.first_items(60) {
-    had_won = player.game.progress().has_won
+    had_won = player.game.has_won()
     level_before = player.game.level_index
     events = player.session.active_events()
     player.session.send_event(events[choice % events.size])
@@ -279,7 +279,7 @@ test "no keys break the game's rules, or win it without a call that meets the ta
     if player.session.has_quit() { return }
 
     player.check()
-    if player.game.level_index == level_before and player.game.progress().has_won and not had_won {
+    if player.game.level_index == level_before and player.game.has_won() and not had_won {
       expect player.game.run().advice is not none and player.game.verdict() == :dissolved
     }
   }

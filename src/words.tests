@@ -72,7 +72,7 @@ test "a replay that's a second past the deadline on the screen doesn't win" {
   game = after_replay(Advice { driver: 0, start: 0, speed: 20 * mph, seconds: 120 })
   expect target_line(game.level().target) == "nobody under 5 mph, all over the summit by 3:30"
   expect outcome(game) == "Replay: slowest 5 mph, all over the summit by 3:31"
-  expect not game.progress().has_won
+  expect not game.has_won()
 }
 
 // The wave has already brought #4 down to 25.1 mph when this call takes off the last tenth.
