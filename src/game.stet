@@ -6,6 +6,7 @@ import ./logbook { Logbook }
 import ./saved { SavedGame, SavedLevel }
 import ./target { Outcome, Verdict }
 import ./traffic { Advice, Run }
+import ./trails { Ending, Trail }
 
 pub type Motion = paused | playing | tracing | replaying
 
@@ -13,15 +14,6 @@ pub type Motion = paused | playing | tracing | replaying
 pub type Dialog = briefing | help | hints | logbook(selected: Size, is_refused: Bool)
 
 pub const hint_count = 3
-
-// A chain of braking, of which the player has followed the links up to `at`.
-pub data Trail { links: List<Spot>, at: Size } where at < links.size
-
-pub fn Trail.followed(self) -> [Spot] { @links[..@at + 1] }
-pub fn Trail.is_at_origin(self) -> Bool { @at == @links.size - 1 }
-
-// What the call did to a wave, as far as a trail shows.
-pub type CallEffect = added_to | changed
 
 // What the player has learned of one level. Whether they've won it is up to its logbook.
 pub data Progress {
@@ -106,8 +98,8 @@ pub type Game {
       if is_newly_found or (progress.has_seen_bump and not before.has_seen_bump) {
         index == @level_index
           and @trail is some(trail)
-          and is_at_bump(run, trail, @cursor)
-          and if is_newly_found { explains_a_stop(run, @original.value, trail) }
+          and trails.is_at_bump(run, trail, @cursor)
+          and if is_newly_found { trails.explains_a_stop(run, @original.value, trail) }
       }
     }
   }
@@ -148,39 +140,6 @@ pub type Game {
 // The run that's on the chart, for Game's claims, which can't call its methods.
 spec fn charted(original: Frozen<Run>, replay: Frozen<Run>?, draft: Draft?) -> Run {
   if draft is none and replay is some(run) { run.value } else { original.value }
-}
-
-// Whether the cursor is at the end of the trail, on a driver who is braking for the bump.
-spec fn is_at_bump(run: Run, trail: Trail, cursor: Spot) -> Bool {
-  trail.links.last() == cursor
-    and causes.is_in(run, cursor)
-    and causes.recorded_at(run, cursor).cause == :bump
-}
-
-// Whether one link of the trail is a stop, and the call had no part in any.
-spec fn explains_a_stop(run: Run, original: Run, trail: Trail) -> Bool {
-  (any link in trail.links {
-    causes.is_in(run, link) and causes.recorded_at(run, link).speed == 0
-  })
-    and avoids_call(run, trail)
-    and is_as_in_original(run, original, trail)
-}
-
-// Whether no link of the trail is braking for the call.
-spec fn avoids_call(run: Run, trail: Trail) -> Bool {
-  every link in trail.links {
-    causes.is_in(run, link) and causes.recorded_at(run, link).cause != :advice
-  }
-}
-
-// Whether each link's driver has the same place and speed at that second in both runs.
-spec fn is_as_in_original(run: Run, original: Run, trail: Trail) -> Bool {
-  every link in trail.links {
-    causes.is_in(run, link)
-      and causes.is_in(original, link)
-      and causes.recorded_at(run, link).position == causes.recorded_at(original, link).position
-      and causes.recorded_at(run, link).speed == causes.recorded_at(original, link).speed
-  }
 }
 
 pub fn Game.new(level_index: Size = 0) -> Game {
@@ -361,7 +320,7 @@ pub fn Game.toggle_playing(edit self) {
 // The trail, if the cursor is still on the link that was followed last.
 pub fn Game.trail_at_cursor(self) -> read Trail? {
   trail = try @trail
-  if trail.links[trail.at] == @cursor { trail } else { none }
+  if trail.current() == @cursor { trail } else { none }
 }
 
 // Rewinds to the driver's latest braking, or from there to the braking that prompted it.
@@ -389,61 +348,35 @@ pub fn Game.follow_to_origin(edit self) {
 pub fn Game.retrace(edit self) {
   @motion = :paused
   trail = @trail else return
-  @go_to_link(if trail.links[trail.at] == @cursor { max(trail.at - 1, 0) } else { trail.at })
+  @go_to_link(if trail.current() == @cursor { max(trail.at - 1, 0) } else { trail.at })
 }
 
-// The first link at which someone braked to a stop. A wave that only slowed people isn't the jam.
-pub fn Game.standstill_on_trail(self) -> Spot? {
-  (try @trail).links.first_where(link => causes.state_at(@run(), link).speed == 0)
-}
-
-// A trail that runs along the front of a wave has no standstill on it, even if its drivers go on to
-// stop.
-pub fn Game.does_anyone_on_trail_stop(self) -> Bool {
-  trail = @trail else return false
-  trail.links.any(link => @run().tracks[link.driver].any(state => state.speed == 0))
-}
-
-// Returns none if the call made no difference to the trail. A driver can be held back, or spared,
-// without braking for the call, so it takes the original to tell.
-pub fn Game.call_effect(self) -> CallEffect? {
-  claim if @trail is some(trail) {
-    (result == :added_to) == (not avoids_call(@run(), trail))
-      and (result is none)
-        == (avoids_call(@run(), trail) and is_as_in_original(@run(), @original.value, trail))
+// How the trail ends, if the cursor is at its end.
+pub fn Game.trail_ending(self) -> Ending? {
+  claim if result is some(ending) {
+    @trail is some(trail) and ending == trail.ending(@run(), @original.value)
   }
 
-  links = (try @trail).links
-  if links.any(link => causes.state_at(@run(), link).cause == :advice) { return :added_to }
-
-  for link in links {
-    now = causes.state_at(@run(), link)
-    with_no_call = causes.state_at(@original.value, link)
-    if now.position != with_no_call.position or now.speed != with_no_call.speed { return :changed }
-  }
-
-  none
+  trail = try @trail_at_cursor()
+  if trail.is_at_origin() { trail.ending(@run(), @original.value) } else { none }
 }
 
 fn Game.go_to_link(edit self, at: Size) {
   // Following a trail from a stop to the bump does find the cause, unless the call affected it.
   claim if @trail is some(trail)
-      and is_at_bump(@run(), trail, @cursor)
-      and explains_a_stop(@run(), @original.value, trail) {
+      and trails.is_at_bump(@run(), trail, @cursor)
+      and trails.explains_a_stop(@run(), @original.value, trail) {
     @progress_by_level[@level_index].has_found_cause
   }
 
   edit trail = @trail else panic("there's no trail to follow")
   trail.at = at
   @cursor = trail.links[at]
-  if not trail.is_at_origin() or @state().cause != :bump { return }
+  ending = @trail_ending() else return
 
-  @progress_by_level[@level_index].has_seen_bump = true
-
-  // A call can make a standstill of its own, and that one isn't the level's jam.
-  if @standstill_on_trail() is not none and @call_effect() is none {
-    @progress_by_level[@level_index].has_found_cause = true
-  }
+  edit progress = @progress_by_level[@level_index]
+  if ending.reveals_bump() { progress.has_seen_bump = true }
+  if ending.finds_cause() { progress.has_found_cause = true }
 }
 
 // Begins a call at the cursor, or reopens the last one so that it can be changed.

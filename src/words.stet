@@ -5,6 +5,7 @@ import ./game { Game, hint_count }
 import ./score { Attempt, Stars }
 import ./target { Outcome, Target }
 import ./traffic { Advice }
+import ./trails { Ending }
 import ./units
 
 const names: List<Text> = "Walt Marge Otis Dolly Ravi June Hank Inez Boone Mei Earl Tess Omar Pearl Gus Nadia Cal Rosa Duke Wren Amos Faye Luis Opal Ike Greta Sam Vera Kofi Bea Ned".words()
@@ -140,8 +141,8 @@ fn reason(game: Game, cause: Cause) -> Text {
 pub fn coaching(game: Game) -> Text {
   if game.draft is not none { return radio_coaching(game) }
   if game.motion == :replaying and game.run().advice is some(call) { return radio_call(call) }
+  if game.trail_ending() is some(ending) { return at_origin(game, ending) }
   if game.trail_at_cursor() is some(trail) {
-    if trail.is_at_origin() { return at_origin(game) }
     question = if game.state().cause == :vehicle_ahead {
       "that driver slowed"
     } else {
@@ -183,30 +184,21 @@ fn verdict_coaching(game: Game) -> Text {
   }
 }
 
-fn at_origin(game: Game) -> Text {
-  if game.state().cause == :advice {
-    return "This wave began with your own call. Press r to change it."
-  }
-
-  if game.run().advice is not none {
-    return match game.call_effect() {
-      some(:added_to) =>
-        "This wave began at the bump, and your call added to it. Press r to change it."
-      some(:changed) =>
-        "This trail ends at the bump, but your call changed the wave. Press r to retry."
-      none => "This wave began at the bump, in spite of your call. Press r to change it."
+fn at_origin(game: Game, ending: Ending) -> Text {
+  match ending {
+    :began_with_call => "This wave began with your own call. Press r to change it."
+    :added_to_by_call =>
+      "This wave began at the bump, and your call added to it. Press r to change it."
+    :changed_by_call =>
+      "This trail ends at the bump, but your call changed the wave. Press r to retry."
+    :in_spite_of_call(_) =>
+      "This wave began at the bump, in spite of your call. Press r to change it."
+    :made_the_jam(stop) => {
+      distance = game.state().position - causes.state_at(game.run(), stop).position
+      time = units.clock(stop.second - game.cursor.second)
+      "Found it! This stopped {driver_name(stop.driver)}, {units.miles(distance)} miles back, {time} later. Now press r."
     }
+    :ahead_of_the_jam => "This wave began here. To tie it to the jam, trace from a standstill."
+    :stopped_nobody => "This wave began here, but nobody on your trail stopped. Trace a standstill."
   }
-
-  stop = game.standstill_on_trail() else {
-    if game.does_anyone_on_trail_stop() {
-      return "This wave began here. To tie it to the jam, trace from a standstill."
-    }
-
-    return "This wave began here, but nobody on your trail stopped. Trace a standstill."
-  }
-
-  distance = game.state().position - causes.state_at(game.run(), stop).position
-  time = units.clock(stop.second - game.cursor.second)
-  "Found it! This stopped {driver_name(stop.driver)}, {units.miles(distance)} miles back, {time} later. Now press r."
 }
