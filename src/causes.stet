@@ -2,6 +2,11 @@
 import ./driving { Cause, State, cruising_speed }
 import ./traffic { Run }
 
+// The bump or the call only began a wave if it took off at least this much of the speed that its
+// driver is short of cruising.
+const percent_to_blame_bump = 10
+const percent_to_blame_call = 50
+
 // One driver at one second, which is a point on the chart.
 pub data Spot { driver: Size, second: Size }
 
@@ -110,18 +115,22 @@ fn prompt_of(run: Run, braking: Spot) -> Spot? {
     is_in(run, prompt) and prompt.second < braking.second and is_prompted_by(run, braking, prompt)
   }
 
-  now = state_at(run, braking)
-  cause = now.cause else never
-  shortfall = cruising_speed - now.speed
+  cause = state_at(run, braking).cause else never
   earlier = match cause {
     :vehicle_ahead => Spot { driver: braking.driver - 1, second: braking.second - 1 }
-    :bump if 10 * speed_lost_to(:bump, run, braking) >= shortfall => return none
-    :advice if 2 * speed_lost_to(:advice, run, braking) >= shortfall => return none
+    :bump if has_taken_off(:bump, percent_to_blame_bump, run, braking) => return none
+    :advice if has_taken_off(:advice, percent_to_blame_call, run, braking) => return none
     :bump | :advice => before_braking(run, braking)
   }
 
   proof a_cause_alone_takes_all(cause, run, braking.driver, braking.second)
   last_braking(run, earlier)
+}
+
+// Whether the cause accounts for at least this much of what the driver is short of cruising.
+fn has_taken_off(cause: Cause, percent: Int, run: Run, spot: Spot) -> Bool {
+  shortfall = cruising_speed - state_at(run, spot).speed
+  speed_lost_to(cause, run, spot) >= (shortfall * percent).ceil_div(100)
 }
 
 // How much speed this cause has taken off this driver so far.
