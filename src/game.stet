@@ -1,4 +1,6 @@
 // The state of the game, and what the player can do to it. It knows nothing of the screen.
+part game/progress, game/saving
+
 import ./causes { Spot }
 import ./driving { Speed, State, mph }
 import ./levels { Level }
@@ -12,21 +14,6 @@ pub type Motion = paused | playing | tracing | replaying
 
 // `is_refused` is whether the player has just tried to delete the selected entry, and couldn't.
 pub type Dialog = briefing | help | hints | logbook(selected: Size, is_refused: Bool)
-
-pub const hint_count = 3
-
-// What the player has learned of one level. Whether they've won it is up to its logbook.
-pub data Progress {
-  has_seen_bump: Bool = false,
-  has_found_cause: Bool = false,
-  hints_taken: Size = 0,
-}
-
-spec fn keeps_marks(before: Progress, after: Progress) -> Bool {
-  (after.has_seen_bump or not before.has_seen_bump)
-    and (after.has_found_cause or not before.has_found_cause)
-    and after.hints_taken >= before.hints_taken
-}
 
 // A call that's being made up. Its driver and its start are wherever the cursor is.
 pub data Draft { speed: Speed = 40 * mph, seconds: Size = 20 }
@@ -154,91 +141,6 @@ pub fn Game.new(level_index: Size = 0) -> Game {
   Game { level_index, cursor: levels.opening_spot(original), original: Frozen.of(original) }
 }
 
-spec fn is_sound(level_index: Int, level: SavedLevel) -> Bool {
-  level.hints_taken <= hint_count
-    and (level.has_seen_bump or not level.has_found_cause)
-    and logbook.can_hold(level_index, level.calls)
-}
-
-spec fn describes(level: SavedLevel, progress: Progress, book: Logbook) -> Bool {
-  level.has_seen_bump == progress.has_seen_bump
-    and level.has_found_cause == progress.has_found_cause
-    and level.hints_taken == progress.hints_taken
-    and logbook.has_calls(book, level.calls)
-}
-
-// Opens on the saved level's briefing. Returns none if no game could have saved this.
-pub fn Game.restore(kept: SavedGame) -> Game? {
-  claim (result is not none)
-    == (kept.level_index < levels.all.size
-      and kept.levels.size == levels.all.size
-      and every index, level in kept.levels { is_sound(index, level) })
-
-  claim if result is some(game) {
-    game.level_index == kept.level_index
-      and game.dialog == :briefing
-      and game.replay is none
-      and every index, level in kept.levels {
-        describes(level, game.progress_by_level[index], game.logbooks[index])
-      }
-  }
-
-  if kept.level_index >= levels.all.size or kept.levels.size != levels.all.size { return none }
-
-  var progress_by_level = List<Progress>(), logbooks = List<Logbook>()
-  for index, level in kept.levels {
-    if level.hints_taken > hint_count { return none }
-    if level.has_found_cause and not level.has_seen_bump { return none }
-
-    logbooks.push(try Logbook.restore(index, level.calls))
-    progress_by_level.push(Progress {
-      has_seen_bump: level.has_seen_bump,
-      has_found_cause: level.has_found_cause,
-      hints_taken: level.hints_taken,
-    })
-  }
-
-  Game { ..Game.new(kept.level_index), progress_by_level, logbooks }
-}
-
-pub fn Game.saved(self) -> SavedGame {
-  claim result.level_index == @level_index and result.levels.size == levels.all.size
-  claim every index, level in result.levels {
-    is_sound(index, level) and describes(level, @progress_by_level[index], @logbooks[index])
-  }
-
-  SavedGame {
-    level_index: @level_index,
-    levels: List.filled_by(
-      levels.all.size,
-      index => saved_level(@progress_by_level[index], @logbooks[index]),
-    ),
-  }
-}
-
-fn saved_level(progress: Progress, book: Logbook) -> SavedLevel {
-  SavedLevel {
-    has_seen_bump: progress.has_seen_bump,
-    has_found_cause: progress.has_found_cause,
-    hints_taken: progress.hints_taken,
-    calls: book.calls(),
-  }
-}
-
-// What a game saves is never refused, and brings back all of its marks, hints and entries.
-pub proof fn coming_back_loses_nothing(game: Game) {
-  claim if game.saved() returns kept and Game.restore(kept) returns loaded {
-    loaded is some(restored)
-      and restored.level_index == game.level_index
-      and restored.progress_by_level == game.progress_by_level
-      and restored.logbooks == game.logbooks
-  }
-
-  if game.saved() returns kept and Game.restore(kept) returns some(restored) {
-    prove every index in 0..levels.all.size { restored.logbooks[index] == game.logbooks[index] }
-  }
-}
-
 pub fn Game.level(self) -> read Level { levels.all[@level_index] }
 
 // The run that's on the chart. A new call replaces the last one, so it's drafted on the original.
@@ -252,33 +154,7 @@ pub fn Game.verdict(self) -> Verdict { target.judge(@run(), @level().target) }
 
 pub fn Game.state(self) -> State { causes.state_at(@run(), @cursor) }
 
-pub fn Game.progress(self) -> Progress { @progress_by_level[@level_index] }
-
 pub fn Game.logbook(self) -> read Logbook { @logbooks[@level_index] }
-
-pub fn Game.has_won(self) -> Bool {
-  claim result == logbook.has_win(@logbooks[@level_index])
-
-  @logbook().is_won()
-}
-
-pub fn Game.has_won_every_level(self) -> Bool { @logbooks.all(book => book.is_won()) }
-
-// Where the bump is, once a trail has led to it.
-pub fn Game.known_bump(self) -> Int? {
-  if @progress().has_seen_bump { @level().road.bump } else { none }
-}
-
-pub fn Game.take_hint(edit self) {
-  edit progress = @progress_by_level[@level_index]
-  progress.hints_taken = min(progress.hints_taken + 1, hint_count)
-}
-
-// Shows the hints so far. Only the first is given without being asked for again.
-pub fn Game.open_hints(edit self) {
-  if @progress().hints_taken == 0 { @take_hint() }
-  @dialog = :hints
-}
 
 // The levels form a ring, so the first comes after the last.
 pub fn Game.change_level(edit self, by: Int) {

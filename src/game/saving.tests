@@ -1,0 +1,93 @@
+// Wins the first level and finds its cause, and then takes a hint and misses on the second.
+fn played_game() -> Game {
+  var game = Game.new()
+  game.follow_to_origin()
+  while game.motion == :tracing { game.tick() }
+  game.play(levels.all[0].solution)
+  game.change_level(1)
+  game.take_hint()
+  game.play(Advice { ..levels.all[1].solution, seconds: 5 })
+  game
+}
+
+fn Game.play(edit self, call: Advice) {
+  @withdraw_call()
+  @move_driver(call.driver - @cursor.driver)
+  @move_time(call.start - @cursor.second)
+  @open_radio()
+  @adjust_draft((call.speed - 40 * mph) / (5 * mph), (call.seconds - 20) / 5)
+  @send_call()
+  @finish_replay()
+  expect @run().advice == call
+}
+
+test "a restored game has all that was earned, and opens on its briefing with no call" {
+  game = played_game()
+  restored = Game.restore(game.saved()) else panic("it was refused")
+  expect restored.progress_by_level == game.progress_by_level and restored.logbooks == game.logbooks
+  expect restored.progress_by_level[0] == Progress { has_seen_bump: true, has_found_cause: true }
+  expect restored.logbooks[0].is_won()
+  expect restored.level_index == 1 and restored.dialog == :briefing
+  expect restored.run().advice is none
+}
+
+test "a call at the very end of a level is restored" {
+  var game = Game.new()
+  game.play(Advice { driver: 23, start: 250, speed: 10 * mph, seconds: 120 })
+  expect Game.restore(game.saved())?.logbooks == game.logbooks
+}
+
+test "a winning call that's edited in the file no longer wins" {
+  var kept = played_game().saved()
+  kept.levels[0].calls[0].seconds = 5
+  restored = Game.restore(kept) else panic("it was refused")
+  expect restored.logbooks[0].stars() == 0 and not restored.logbooks[0].is_won()
+}
+
+test "a call that the player couldn't have entered is refused" {
+  var kept = Game.new().saved()
+  call = levels.all[3].solution
+  kept.levels[3].calls = [call]
+  expect Game.restore(kept) is not none
+  kept.levels[3].calls.push(
+    each(
+      call,
+      Advice { ..call, driver: 30 },
+      Advice { ..call, start: 29 },
+      Advice { ..call, start: 291 },
+      Advice { ..call, speed: 55 * mph },
+      Advice { ..call, speed: 5 * mph },
+      Advice { ..call, speed: 49 * mph },
+      Advice { ..call, seconds: 0 },
+      Advice { ..call, seconds: 6 },
+      Advice { ..call, seconds: 125 },
+    )
+  )
+  expect Game.restore(kept) is none
+}
+
+test "anything else that no game could have saved is refused" {
+  var kept = played_game().saved()
+  match each(0..6) {
+    0 => kept.level_index = 5
+    1 => kept.levels.truncate(4)
+    2 => kept.levels.push(kept.levels[4])
+    3 => kept.levels[0].hints_taken = 4
+    4 => kept.levels[0].has_seen_bump = false
+    else => kept.levels[1].calls[0].driver = 0  // This one has no radio.
+  }
+
+  expect Game.restore(kept) is none
+}
+
+// This call's trail can't earn either mark, but a file may have been given them for it.
+test "a saved game opens with its marks, however they were earned" {
+  blank = `{"has_seen_bump":false,"has_found_cause":false,"hints_taken":0,"calls":[]}`
+  marked = `{"has_seen_bump":true,"has_found_cause":true,"hints_taken":0,`
+    + `"calls":[{"driver":4,"start":30,"speed":200,"seconds":45}]}`
+  file = `{"level_index":3,"levels":[` + "{blank},{blank},{blank},{marked},{blank}" + `]}`
+  kept = saved.decode(file) else panic("it's damaged")
+  restored = Game.restore(kept) else panic("it was refused")
+  expect restored.progress() == Progress { has_seen_bump: true, has_found_cause: true }
+  expect saved.encode(restored.saved()) == file.bytes
+}
