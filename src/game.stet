@@ -1,5 +1,6 @@
-// The state of the game, and what the player can do to it. It knows nothing of the screen.
-part game/progress, game/saving
+// The state of the game, and the rules that every move keeps to. The moves are in its parts, by
+// subject. It knows nothing of the screen.
+part game/cursor, game/logbook_dialog, game/progress, game/radio, game/saving, game/tracing
 
 import ./causes { Spot }
 import ./driving { Speed, State, mph }
@@ -10,16 +11,8 @@ import ./target { Outcome, Verdict }
 import ./traffic { Advice, Run }
 import ./trails { Ending, Trail }
 
-pub type Motion = paused | playing | tracing | replaying
-
 // `is_refused` is whether the player has just tried to delete the selected entry, and couldn't.
 pub type Dialog = briefing | help | hints | logbook(selected: Size, is_refused: Bool)
-
-// A call that's being made up. Its driver and its start are wherever the cursor is.
-pub data Draft { speed: Speed = 40 * mph, seconds: Size = 20 }
-
-// A replay takes about this many ticks, however long the level is.
-const replay_ticks = 200
 
 pub type Game {
   pub readonly level_index: Size,
@@ -162,280 +155,7 @@ pub fn Game.change_level(edit self, by: Int) {
   self = Game { ..next, progress_by_level: @progress_by_level, logbooks: @logbooks }
 }
 
-pub fn Game.move_time(edit self, seconds: Int) {
-  @motion = :paused
-  @cursor.second = (@cursor.second + seconds).clamp(0, @run().road.seconds)
-}
-
-// A negative number of places is toward the front. While drafting, only drivers with radios count.
-pub fn Game.move_driver(edit self, places: Int) {
-  if @motion == :tracing { @motion = :paused }
-  vehicles = @level().road.vehicles
-  var driver: Int = @cursor.driver + places.sign(), left = places.abs()
-  while left > 0 and 0 <= driver < vehicles.size {
-    if @draft is none or vehicles[driver].has_radio {
-      @cursor.driver = driver
-      left -= 1
-    }
-
-    driver += places.sign()
-  }
-}
-
-// Playing from the end starts again from the beginning.
-pub fn Game.toggle_playing(edit self) {
-  if @motion != :paused {
-    @motion = :paused
-    return
-  }
-
-  if @cursor.second == @run().road.seconds { @cursor.second = 0 }
-  @motion = :playing
-}
-
-// The trail, if the cursor is still on the link that was followed last.
-pub fn Game.trail_at_cursor(self) -> read Trail? {
-  trail = try @trail
-  if trail.current() == @cursor { trail } else { none }
-}
-
-// Rewinds to the driver's latest braking, or from there to the braking that prompted it.
-pub fn Game.follow_cause(edit self) {
-  @motion = :paused
-  if @trail_at_cursor() is some(trail) {
-    if not trail.is_at_origin() { @go_to_link(trail.at + 1) }
-    return
-  }
-
-  links = causes.chain_from(@run(), @cursor)
-  if links.is_empty() { return }
-  is_on_first = links[0] == @cursor and links.size > 1
-  @trail = Trail { links, at: 0 }
-  @go_to_link(if is_on_first { 1 } else { 0 })
-}
-
-// Follows the rest of the chain, a link at each tick.
-pub fn Game.follow_to_origin(edit self) {
-  @follow_cause()
-  if @trail_at_cursor() is some(trail) and not trail.is_at_origin() { @motion = :tracing }
-}
-
-// Goes back along the trail, or returns to it if the cursor has wandered off.
-pub fn Game.retrace(edit self) {
-  @motion = :paused
-  trail = @trail else return
-  @go_to_link(if trail.current() == @cursor { max(trail.at - 1, 0) } else { trail.at })
-}
-
-// How the trail ends, if the cursor is at its end.
-pub fn Game.trail_ending(self) -> Ending? {
-  claim if result is some(ending) {
-    @trail is some(trail) and ending == trail.ending(@run(), @original.value)
-  }
-
-  trail = try @trail_at_cursor()
-  if trail.is_at_origin() { trail.ending(@run(), @original.value) } else { none }
-}
-
-fn Game.go_to_link(edit self, at: Size) {
-  // Following a trail from a stop to the bump does find the cause, unless the call affected it.
-  claim if @trail is some(trail)
-      and trails.is_at_bump(@run(), trail, @cursor)
-      and trails.explains_a_stop(@run(), @original.value, trail) {
-    @progress_by_level[@level_index].has_found_cause
-  }
-
-  edit trail = @trail else panic("there's no trail to follow")
-  trail.at = at
-  @cursor = trail.links[at]
-  ending = @trail_ending() else return
-
-  edit progress = @progress_by_level[@level_index]
-  if ending.reveals_bump() { progress.has_seen_bump = true }
-  if ending.finds_cause() { progress.has_found_cause = true }
-}
-
-// Begins a call at the cursor, or reopens the last one so that it can be changed.
-pub fn Game.open_radio(edit self) {
-  @motion = :paused
-  call = @run().advice else {
-    @draft = Draft {}
-    return
-  }
-
-  @draft = Draft { speed: call.speed, seconds: call.seconds }
-  @cursor = Spot { driver: call.driver, second: call.start }
-  @trail = none
-}
-
-// Drops the draft. If that puts a replay back on the chart, a trail through the original has to go.
-pub fn Game.close_radio(edit self) {
-  if @draft is not none and @replay is not none { @trail = none }
-  @draft = none
-}
-
-pub fn Game.adjust_draft(edit self, speed_steps: Int = 0, seconds_steps: Int = 0) {
-  edit draft = @draft else return
-  speed = draft.speed + speed_steps * levels.speed_step
-  seconds = draft.seconds + seconds_steps * levels.seconds_step
-  draft.speed = speed.clamp(levels.slowest_call, levels.fastest_call)
-  draft.seconds = seconds.clamp(levels.shortest_call, levels.longest_call)
-}
-
-pub fn Game.drafted_advice(self) -> Advice? {
-  draft = try @draft
-  Advice {
-    driver: @cursor.driver,
-    start: @cursor.second,
-    speed: draft.speed,
-    seconds: draft.seconds,
-  }
-}
-
-pub fn Game.refusal(self) -> levels.Refusal? { @level().refusal(@cursor.driver, @cursor.second) }
-
-// Starts the replay, unless the driver can't be reached.
-pub fn Game.send_call(edit self) {
-  // A call that the radio can make is replayed just as it was drafted. Any other changes nothing.
-  spec cursor = old @cursor
-  claim if old @draft is some(draft) {
-    call = Advice {
-      driver: cursor.driver,
-      start: cursor.second,
-      speed: draft.speed,
-      seconds: draft.seconds,
-    }
-
-    if levels.can_call(levels.all[@level_index], call) {
-      @motion == :replaying and @replay is some(replay) and replay.advice == call
-    } else {
-      identical(self, old self)
-    }
-  }
-
-  advice = @drafted_advice() else return
-  if @refusal() is not none { return }
-
-  @start_replay(advice)
-}
-
-fn Game.start_replay(edit self, call: Advice) {
-  proved require levels.can_call(levels.all[@level_index], call)
-
-  @replay = Frozen.of(Run.new(@original.road, call))
-  (@draft, @trail, @motion) = (none, none, :replaying)
-  @cursor.second = 0
-}
-
-// Skips what's left of the replay, enters its call in the logbook, and puts the cursor where its
-// outcome was decided.
-pub fn Game.finish_replay(edit self) {
-  // A replay that meets the target does win.
-  claim if old @motion == :replaying
-      and old @replay is some(replay)
-      and target.is_met(replay.value, levels.all[@level_index].target) {
-    logbook.has_win(@logbooks[@level_index])
-  }
-
-  // Its call is in the logbook afterward.
-  claim if old @motion == :replaying and old @replay is some(replay) {
-    any entry in @logbooks[@level_index].entries { entry.call == replay.advice }
-  }
-
-  if @motion != :replaying { return }
-  @motion = :paused
-  call = @run().advice else panic("a replay always has a call")
-  best_before = @logbook().best()
-  @logbooks[@level_index].enter(call)
-  @is_new_best = @logbook().best() != best_before
-
-  run = @run()
-  @cursor = if @verdict() == :too_slow {
-    target.slowest_spot(run)
-  } else {
-    finish = target.finish_time(run, @level().target.summit)
-    Spot { driver: run.tracks.size - 1, second: finish else run.road.seconds }
-  }
-}
-
 // The outcome with no call, whatever is on the chart.
 pub fn Game.original_outcome(self) -> Outcome {
   target.outcome_of(@original.value, @level().target)
-}
-
-pub fn Game.open_logbook(edit self) {
-  @dialog = :logbook(selected: @logbook().best() else 0, is_refused: false)
-}
-
-// Closes the logbook, and puts the entry at this position on the chart as its replay left it.
-pub fn Game.chart_entry(edit self, at: Size) {
-  @dialog = none
-  @start_replay(@logbook().entries[at].call)
-  @finish_replay()
-}
-
-// Deletes the entry at this position, if the logbook can spare it, and selects the one in its
-// place.
-pub fn Game.delete_entry(edit self, at: Size) {
-  spec before = (old @logbooks)[old @level_index]
-  spec is_allowed = logbook.can_spare(before, at)
-
-  // Just that entry goes, and no other level is touched.
-  claim @level_index == old @level_index and @progress_by_level == old @progress_by_level
-  claim every index, book in @logbooks {
-    if is_allowed and index == @level_index {
-      logbook.lacks_only(before, book, at)
-    } else {
-      book == (old @logbooks)[index]
-    }
-  }
-
-  // Its call is left neither in the logbook nor on the chart. Any other call stays on the chart.
-  claim if is_allowed {
-    not logbook.has_call(@logbooks[@level_index], before.entries[at].call)
-  }
-
-  claim @cursor == old @cursor
-  claim if is_allowed and old @replay is some(replay) and replay.advice == before.entries[at].call {
-    @replay is none and @trail is none
-  } else {
-    @replay == old @replay and @trail == old @trail
-  }
-
-  call = @logbook().entries[at].call
-  if not @logbooks[@level_index].delete(at) {
-    @dialog = :logbook(selected: at, is_refused: true)
-    return
-  }
-
-  if @replay is some(replay) and replay.advice == call { @withdraw_call() }
-  @dialog = :logbook(selected: min(at, @logbook().entries.size - 1), is_refused: false)
-}
-
-// Goes back to the original run.
-pub fn Game.withdraw_call(edit self) {
-  if @replay is none { return }
-  (@replay, @trail, @motion) = (none, none, :paused)
-}
-
-// Moves on by one frame of whatever is in motion.
-pub fn Game.tick(edit self) {
-  match @motion {
-    :paused => {}
-    :playing => @play_one_second()
-    :tracing => @follow_to_origin()
-    :replaying => @advance_replay()
-  }
-}
-
-fn Game.play_one_second(edit self) {
-  end = @run().road.seconds
-  @cursor.second = min(@cursor.second + 1, end)
-  if @cursor.second == end { @motion = :paused }
-}
-
-fn Game.advance_replay(edit self) {
-  end = @run().road.seconds
-  @cursor.second = min(@cursor.second + end.ceil_div(replay_ticks), end)
-  if @cursor.second == end { @finish_replay() }
 }
