@@ -27,7 +27,7 @@ pub type Game {
   // Whether the last replay to finish became its level's best call.
   pub readonly is_new_best: Bool = false,
   pub is_close_up: Bool = false,
-  pub dialog: Dialog? = :briefing,
+  pub readonly dialog: Dialog? = :briefing,
 }
   claim @level_index < levels.all.size and @progress_by_level.size == levels.all.size
 
@@ -148,6 +148,9 @@ pub fn Game.verdict(self) -> Verdict { target.judge(@run(), @level().target) }
 pub fn Game.state(self) -> State { causes.state_at(@run(), @cursor) }
 
 pub fn Game.logbook(self) -> read Logbook { @logbooks[@level_index] }
+
+pub fn Game.open_help(edit self) { @dialog = :help }
+pub fn Game.close_dialog(edit self) { @dialog = none }
 
 // The levels form a ring, so the first comes after the last.
 pub fn Game.change_level(edit self, by: Int) {

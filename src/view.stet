@@ -4,6 +4,7 @@ import extra/tui { Run, Style }
 import ./causes { Spot }
 import ./chart { Chart, Landmark, Window }
 import ./game { Dialog, Game, hint_count }
+import ./key_bar
 import ./levels
 import ./logbook_view
 import ./palette { Pace }
@@ -24,7 +25,6 @@ const close_up_row_height = 1100
 const bold = Style { bold: true }
 const dim = Style { dim: true }
 const star_style = Style { color: :yellow, bold: true }
-const key_style = Style { color: :cyan, bold: true }
 
 // This runs again after every key or timer, so the game changes only inside a handler.
 pub fn show(edit game: Game, is_saving: Bool) {
@@ -39,7 +39,7 @@ pub fn show(edit game: Game, is_saving: Bool) {
   ui.label(" {words.coaching(game)}", style: Style { color: :yellow })
 
   if game.draft is not none {
-    show_keys([
+    key_bar.show([
       ("←→", "when"),
       ("↑↓", "who"),
       ("- +", "speed"),
@@ -48,9 +48,9 @@ pub fn show(edit game: Game, is_saving: Bool) {
       ("esc", "cancel"),
     ])
   } else if game.motion == :replaying {
-    show_keys([("enter", "skip to the result"), ("z", "zoom"), ("q", "quit")])
+    key_bar.show([("enter", "skip to the result"), ("z", "zoom"), ("q", "quit")])
   } else {
-    show_keys([
+    key_bar.show([
       ("←→", "time"),
       ("↑↓", "driver"),
       ("t", "trace"),
@@ -157,16 +157,6 @@ fn close_up(game: Game, columns: Size, rows: Size) -> Window {
   Window { first_second, seconds, bottom: game.state().position - height / 2, height }
 }
 
-fn show_keys(keys: [(Str, Str)]) {
-  var runs = List<Run>()
-  for (key, action) in keys {
-    runs.push(Run { text: " {key}", style: key_style })
-    runs.push(Run { text: " {action} ", style: dim })
-  }
-
-  ui.styled_text(runs, wraps: false)
-}
-
 fn handle_keys(edit game: Game) {
   if ui.is_pressed(:char('z')) { game.is_close_up = not game.is_close_up }
   if ui.is_pressed(:char('q')) { ui.quit() }
@@ -175,7 +165,7 @@ fn handle_keys(edit game: Game) {
     return
   }
 
-  if ui.is_pressed(:char('?')) { game.dialog = :help }
+  if ui.is_pressed(:char('?')) { game.open_help() }
   if ui.is_pressed(:char('h')) { game.open_hints() }
   handle_moves(edit game)
   if game.draft is none { handle_commands(edit game) } else { handle_radio(edit game) }
@@ -216,30 +206,36 @@ fn handle_commands(edit game: Game) {
 }
 
 fn show_dialog(edit game: Game, dialog: Dialog) {
-  title = match dialog {
-    :briefing => game.level().title
-    :help => "Keys"
-    :hints => "Hints"
-    :logbook(_, _) => "Logbook"
+  is_dismissed = match dialog {
+    :briefing => show_box(game.level().title, () => show_briefing(edit game))
+    :help => show_box("Keys", () => show_help())
+    :hints => show_box("Hints", () => show_hints(edit game))
+    :logbook(selected, is_refused) => show_box(
+      "Logbook",
+      logbook_view.width,
+      logbook_view.height,
+      () => { logbook_view.show(edit game, selected, is_refused) },
+    )
   }
 
-  // The logbook is as large as it can be without covering the level's stars and target.
-  width: ui.Length = if dialog is :logbook(_, _) { :fixed(80) } else { :fixed(68) }
-  height: ui.Length = if dialog is :logbook(_, _) { :percent(84) } else { :fit }
+  if is_dismissed { game.close_dialog() }
+}
+
+// The frame and the keys that all dialogs share. Returns true if the player asked to close it.
+fn show_box(
+  take title: Text,
+  width: ui.Length = :fixed(68),
+  height: ui.Length = :fit,
+  show_contents: fn(),
+) -> Bool {
+  var is_dismissed = false
   ui.dialog(title, title, width, height, gap: 1, () => {
-    match dialog {
-      :briefing => show_briefing(edit game)
-      :help => show_help()
-      :hints => show_hints(edit game)
-      :logbook(selected, is_refused) => show_logbook(edit game, selected, is_refused)
-    }
-
-    if ui.is_pressed(:enter) or ui.is_pressed(:escape) or ui.is_pressed(:char(' ')) {
-      game.dialog = none
-    }
-
+    show_contents()
+    is_dismissed = ui.is_pressed(:enter) or ui.is_pressed(:escape) or ui.is_pressed(:char(' '))
     if ui.is_pressed(:char('q')) { ui.quit() }
   })
+
+  is_dismissed
 }
 
 fn show_briefing(edit game: Game) {
@@ -249,7 +245,7 @@ fn show_briefing(edit game: Game) {
   )
   ui.styled_text(Pace.all.map(pace => Run { text: " ⡠⠊ {pace.label} ", style: pace.style() }))
   ui.styled_text([Run { text: "Target: {words.target_line(game.level().target)}.", style: bold }])
-  show_keys([("enter", "go on"), ("n p", "next or previous level"), ("q", "quit")])
+  key_bar.show([("enter", "go on"), ("n p", "next or previous level"), ("q", "quit")])
   if ui.is_pressed(:char('n')) { game.change_level(1) }
   if ui.is_pressed(:char('p')) { game.change_level(-1) }
 }
@@ -273,50 +269,20 @@ const all_keys: [(Str, Str); 13] = [
 fn show_help() {
   ui.column(
     () => for (keys, action) in all_keys {
-      ui.styled_text([Run { text: keys.pad_end(11), style: key_style }, Run { text: action }])
+      ui.styled_text([
+        Run { text: keys.pad_end(11), style: key_bar.key_style },
+        Run { text: action },
+      ])
     }
   )
-  show_keys([("enter", "go on"), ("q", "quit")])
+  key_bar.show([("enter", "go on"), ("q", "quit")])
 }
 
 fn show_hints(edit game: Game) {
   taken = game.progress().hints_taken
   for hint in words.hints(game.level().solution)[..taken] { ui.text(hint) }
-  if taken == hint_count { return show_keys([("enter", "go on")]) }
+  if taken == hint_count { return key_bar.show([("enter", "go on")]) }
 
-  show_keys([("enter", "go on"), ("h", "another hint")])
+  key_bar.show([("enter", "go on"), ("h", "another hint")])
   if ui.is_pressed(:char('h')) { game.take_hint() }
-}
-
-fn show_logbook(edit game: Game, selected: Size, is_refused: Bool) {
-  costs = game.level().star_costs
-  ui.column(() => {
-    ui.label(words.no_call_outcome(game))
-    ui.label(
-      "Two stars for a win that costs {costs.two} or less, and three for {costs.three} or less."
-    )
-  })
-
-  if game.logbook().entries.is_empty() {
-    ui.label("The logbook is empty. Each call is entered when its replay finishes.")
-    ui.spacer()
-    return show_keys([("esc", "close")])
-  }
-
-  ui.column(() => {
-    chosen = logbook_view.show_entries(game.logbook(), selected)
-    if chosen != selected { game.dialog = :logbook(selected: chosen, is_refused: false) }
-
-    // This row is there even when it's blank, so that the table doesn't change size.
-    ui.label(if is_refused { words.best_call_stays } else { "" }, style: Style { color: :yellow })
-    show_keys([
-      ("↑↓ pgup pgdn", "choose"),
-      ("enter", "put it on the chart"),
-      ("d", "delete"),
-      ("esc", "close"),
-    ])
-
-    if ui.is_pressed(:enter) { game.chart_entry(chosen) }
-    if ui.is_pressed(:char('d')) { game.delete_entry(chosen) }
-  })
 }

@@ -1,13 +1,16 @@
 // What the player can do in the level's logbook.
 part of game
 
-pub fn Game.open_logbook(edit self) {
-  @dialog = :logbook(selected: @logbook().best() else 0, is_refused: false)
+pub fn Game.open_logbook(edit self) { @select_entry(@logbook().best() else 0) }
+
+// Shows the logbook with the entry at this position selected.
+pub fn Game.select_entry(edit self, at: Size, is_refused: Bool = false) {
+  @dialog = :logbook(selected: at, is_refused)
 }
 
 // Closes the logbook, and puts the entry at this position on the chart as its replay left it.
 pub fn Game.chart_entry(edit self, at: Size) {
-  @dialog = none
+  @close_dialog()
   @start_replay(@logbook().entries[at].call)
   @finish_replay()
 }
@@ -41,11 +44,8 @@ pub fn Game.delete_entry(edit self, at: Size) {
   }
 
   call = @logbook().entries[at].call
-  if not @logbooks[@level_index].delete(at) {
-    @dialog = :logbook(selected: at, is_refused: true)
-    return
-  }
+  if not @logbooks[@level_index].delete(at) { return @select_entry(at, is_refused: true) }
 
   if @replay is some(replay) and replay.advice == call { @withdraw_call() }
-  @dialog = :logbook(selected: min(at, @logbook().entries.size - 1), is_refused: false)
+  @select_entry(min(at, @logbook().entries.size - 1))
 }
