@@ -54,7 +54,7 @@ spec fn is_origin(run: Run, spot: Spot) -> Bool {
   track = run.tracks[spot.driver]
   shortfall = cruising_speed - now.speed
   (now.cause == :bump and 10 * taken_off_by(:bump, track, spot.second) >= shortfall)
-    or (now.cause == :advice and 2 * taken_off_by(:advice, track, spot.second) >= shortfall)
+    or (now.cause == :call and 2 * taken_off_by(:call, track, spot.second) >= shortfall)
 }
 
 // Whether `prompt` is the latest braking that the driver at `braking` could have seen ahead. Where
@@ -119,8 +119,8 @@ fn prompt_of(run: Run, braking: Spot) -> Spot? {
   earlier = match cause {
     :vehicle_ahead => Spot { driver: braking.driver - 1, second: braking.second - 1 }
     :bump if has_taken_off(:bump, percent_to_blame_bump, run, braking) => return none
-    :advice if has_taken_off(:advice, percent_to_blame_call, run, braking) => return none
-    :bump | :advice => before_braking(run, braking)
+    :call if has_taken_off(:call, percent_to_blame_call, run, braking) => return none
+    :bump | :call => before_braking(run, braking)
   }
 
   proof a_cause_alone_takes_all(cause, run, braking.driver, braking.second)

@@ -1,6 +1,6 @@
 import ./driving { Ahead, Cause, Kind, Scene, Speed, mile, mph }
 import ./levels
-import ./traffic { Advice, Road, Vehicle }
+import ./traffic { Call, Road, Vehicle }
 
 // An empty truck, the egg truck, and twenty loaded trucks.
 fn convoy() -> Road {
@@ -28,13 +28,13 @@ test "a driver who hasn't braked has no chain" {
 }
 
 test "braking behind a called driver leads back to the call" {
-  run = Run.new(convoy(), Advice { driver: 3, start: 0, speed: 40 * mph, seconds: 60 })
+  run = Run.new(convoy(), Call { driver: 3, start: 0, speed: 40 * mph, seconds: 60 })
   origin = chain_from(run, Spot { driver: 8, second: 40 }).last() else panic("it didn't brake")
-  expect origin.driver == 3 and state_at(run, origin).cause == :advice
+  expect origin.driver == 3 and state_at(run, origin).cause == :call
 }
 
 test "a driver who has braked twice is traced from the later time" {
-  run = Run.new(convoy(), Advice { driver: 1, start: 150, speed: 40 * mph, seconds: 5 })
+  run = Run.new(convoy(), Call { driver: 1, start: 150, speed: 40 * mph, seconds: 5 })
   expect chain_from(run, Spot { driver: 1, second: 240 }) == [Spot { driver: 1, second: 155 }]
   expect chain_from(run, Spot { driver: 1, second: 151 }) == [Spot { driver: 1, second: 151 }]
 
@@ -47,7 +47,7 @@ fn scene_with_only(cause: Cause, run: Run, spot: Spot) -> Scene {
   far_behind = -1000 * mile
   match cause {
     :bump => Scene { bump: run.road.bump }
-    :advice => Scene { bump: far_behind, advised_speed: run.advice?.speed }
+    :call => Scene { bump: far_behind, asked_speed: run.call?.speed }
     :vehicle_ahead => {
       leader = run.tracks[spot.driver - 1][spot.second - 1]
       rear = leader.position - run.road.vehicles[spot.driver - 1].kind.length
@@ -68,7 +68,7 @@ fn expect_each_cause_to_be_enough(run: Run) {
 
 test "the recorded cause would have slowed the driver just as much by itself" {
   level = levels.all[each(0..levels.all.size)]
-  late = Advice { ..level.solution, start: level.solution.start + 35 }
+  late = Call { ..level.solution, start: level.solution.start + 35 }
   expect_each_cause_to_be_enough(Run.new(level.road, each(none, level.solution, late)))
 }
 
@@ -84,7 +84,7 @@ test "any small road can be run, and each cause on it is enough by itself" (
 ) {
   vehicles = line.map(((kind, spare_gap)) => Vehicle { kind, spare_gap })
   road = Road { vehicles, start: 0, bump: Int(bump) * 100, seconds: 120 }
-  call = Advice { driver: Int(driver) % (line.size + 1), start, speed, seconds }
+  call = Call { driver: Int(driver) % (line.size + 1), start, speed, seconds }
   expect_each_cause_to_be_enough(Run.new(road, call))
 }
 
@@ -100,7 +100,7 @@ test "a stop that comes at the same time and place with no call is never traced 
 
     speed = (lowest - 1) / levels.speed_step * levels.speed_step
     for start in wave..wave + 30 {
-      replay = Run.new(road, Advice { driver, start, speed, seconds: 5 })
+      replay = Run.new(road, Call { driver, start, speed, seconds: 5 })
       for stop in stops(replay) {
         if state_at(replay, stop) != state_at(original, stop) { continue }
         origin = chain_from(replay, stop).last() else panic("it stopped without braking")
@@ -127,7 +127,7 @@ test "a call is the origin from when it has taken off half of the speed that's b
   road = Road { ..convoy(), vehicles: [Vehicle { kind: :eggs }] }
   start = Run.new(road, none).tracks[0].find_where(state => state.speed == 30 * mph)
     else panic("it didn't slow for the bump")
-  run = Run.new(road, Advice { driver: 0, start, speed: 5 * mph, seconds: 60 })
+  run = Run.new(road, Call { driver: 0, start, speed: 5 * mph, seconds: 60 })
 
   (just_under, half) =
     (Spot { driver: 0, second: start + 35 }, Spot { driver: 0, second: start + 36 })
@@ -137,9 +137,9 @@ test "a call is the origin from when it has taken off half of the speed that's b
 }
 
 test "a heavy call is still the origin if the wave interrupts it for a moment" {
-  run = Run.new(levels.all[2].road, Advice { driver: 2, start: 18, speed: 15 * mph, seconds: 120 })
+  run = Run.new(levels.all[2].road, Call { driver: 2, start: 18, speed: 15 * mph, seconds: 120 })
   origin = chain_from(run, stops(run)[0]).last() else panic("it stopped without braking")
-  expect origin.driver == 2 and state_at(run, origin).cause == :advice
+  expect origin.driver == 2 and state_at(run, origin).cause == :call
   expect state_at(run, before_braking(run, origin)).cause == :vehicle_ahead
 }
 

@@ -1,5 +1,5 @@
 import ./levels
-import ./traffic { Advice, Road, Vehicle }
+import ./traffic { Call, Road, Vehicle }
 
 fn first_run() -> Run { Run.new(levels.all[0].road, none) }
 
@@ -54,7 +54,7 @@ test "a replay doesn't give away its future" {
 
 test "a plan is drawn from the cursor, in the radio's color" {
   run = first_run()
-  plan = run.plan(Advice { driver: 3, start: 10, speed: 400, seconds: 45 })
+  plan = run.plan(Call { driver: 3, start: 10, speed: 400, seconds: 45 })
   chart = Chart { run, window: whole_climb, cursor: Spot { driver: 3, second: 10 } }
   expect not drawn(chart).runs().any(row => row.any(part => part.style == palette.radio))
   expect drawn(Chart { ..chart, plan })

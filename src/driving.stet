@@ -43,7 +43,7 @@ pub table Kind | label: Str | length: Int | acceleration: Int | gear_change: Siz
   horses | "horse truck"  | 480 | 8  | 3 | 350
 }
 
-pub type Cause = vehicle_ahead | bump | advice
+pub type Cause = vehicle_ahead | bump | call
 
 // A vehicle at one moment. `position` is that of its front.
 pub data State {
@@ -59,7 +59,7 @@ pub data State {
 pub data Ahead { rear: Int, speed: Speed }
 
 // All that a driver responds to in one second.
-pub data Scene { bump: Int, ahead: Ahead? = none, advised_speed: Speed? = none }
+pub data Scene { bump: Int, ahead: Ahead? = none, asked_speed: Speed? = none }
 
 // The gap at which a driver is content to follow at this speed.
 pub fn following_gap(speed: Speed) -> Size { standing_gap + speed * headway_tenths / 10 }
@@ -151,7 +151,7 @@ fn limit_from(cause: Cause, kind: Kind, now: State, scene: Scene) -> Int? {
   match cause {
     :vehicle_ahead => limit_from_vehicle_ahead(now, try scene.ahead)
     :bump => limit_from_bump(kind, now, scene.bump)
-    :advice => max(try scene.advised_speed, now.speed - easing)
+    :call => max(try scene.asked_speed, now.speed - easing)
   }
 }
 
@@ -168,11 +168,11 @@ pub spec fn is_true_cause(cause: Cause, kind: Kind, now: State, scene: Scene, sp
   speed == max(limit, max(now.speed - hardest_braking, 0))
     and allows(:vehicle_ahead, kind, now, scene, limit)
     and allows(:bump, kind, now, scene, limit)
-    and allows(:advice, kind, now, scene, limit)
+    and allows(:call, kind, now, scene, limit)
     and match cause {
       :vehicle_ahead => true
       :bump => allows(:vehicle_ahead, kind, now, scene, limit + 1)
-      :advice => allows(:vehicle_ahead, kind, now, scene, limit + 1)
+      :call => allows(:vehicle_ahead, kind, now, scene, limit + 1)
         and allows(:bump, kind, now, scene, limit + 1)
     }
 }
@@ -195,16 +195,14 @@ pub fn step(kind: Kind, now: State, scene: Scene) -> State {
       and now.position - kind.length < scene.bump < now.position + mile / 10
   }
 
-  claim if result.cause == :advice {
-    scene.advised_speed is some(advised) and result.speed >= advised
-  }
+  claim if result.cause == :call { scene.asked_speed is some(asked) and result.speed >= asked }
 
   // It's the one that set the speed.
   claim if result.cause is some(cause) { is_true_cause(cause, kind, now, scene, result.speed) }
 
-  // An advised driver does ease off, and the advice alone never takes the brake pedal.
-  claim if scene.advised_speed is some(advised) { result.speed <= max(advised, now.speed - easing) }
-  claim if result.cause == :advice { not result.is_on_brakes }
+  // A called driver does ease off, and the call alone never takes the brake pedal.
+  claim if scene.asked_speed is some(asked) { result.speed <= max(asked, now.speed - easing) }
+  claim if result.cause == :call { not result.is_on_brakes }
 
   // A delicate load that can slow for the bump in time does so, until it has cleared it.
   claim if now.position - kind.length < scene.bump and is_ready_for_bump(kind, now, scene.bump) {

@@ -49,9 +49,9 @@ test "only a delicate load slows for the bump" {
   expect states[200].speed == 55 * mph
 }
 
-test "an advised driver eases off without the brake pedal" {
-  states = drive(:loaded, State { position: 0 }, Scene { ..open_road, advised_speed: 400 }, 60)
-  expect states[1] == State { position: 543, speed: 543, cause: :advice }
+test "a called driver eases off without the brake pedal" {
+  states = drive(:loaded, State { position: 0 }, Scene { ..open_road, asked_speed: 400 }, 60)
+  expect states[1] == State { position: 543, speed: 543, cause: :call }
   expect states[60].speed == 40 * mph and states.all(state => not state.is_on_brakes)
 }
 
@@ -78,15 +78,15 @@ test "a loaded truck needs time to find a gear, once the road clears" {
 test "the tightest limit is the cause, and a tie goes to the vehicle ahead, and then to the bump" {
   // At first, each of the three asks this egg truck for exactly 30 mph.
   now = State { position: 0, speed: 305, cause: :vehicle_ahead, is_on_brakes: true }
-  tied = Scene { bump: 0, ahead: Ahead { rear: mile, speed: 330 }, advised_speed: 300 }
+  tied = Scene { bump: 0, ahead: Ahead { rear: mile, speed: 330 }, asked_speed: 300 }
   faster_ahead = Scene { ..tied, ahead: Ahead { rear: mile, speed: 331 } }
   (scene, speed, cause) = each(
     (tied, 300, Cause.vehicle_ahead),
     (Scene { ..tied, bump: -mile }, 300, Cause.vehicle_ahead),
-    (Scene { ..tied, advised_speed: none }, 300, Cause.vehicle_ahead),
+    (Scene { ..tied, asked_speed: none }, 300, Cause.vehicle_ahead),
     (faster_ahead, 300, Cause.bump),
-    (Scene { ..faster_ahead, bump: -mile }, 300, Cause.advice),
-    (Scene { ..tied, advised_speed: 299 }, 299, Cause.advice),
+    (Scene { ..faster_ahead, bump: -mile }, 300, Cause.call),
+    (Scene { ..tied, asked_speed: 299 }, 299, Cause.call),
   )
   next = step(:eggs, now, scene)
   expect next.speed == speed and next.cause == cause

@@ -8,7 +8,7 @@ import ./levels { Level }
 import ./logbook { Logbook }
 import ./saved { SavedGame, SavedLevel }
 import ./target { Outcome, Verdict }
-import ./traffic { Advice, Run }
+import ./traffic { Call, Run }
 import ./trails { Ending, Trail }
 
 // `is_refused` is whether the player has just tried to delete the selected entry, and couldn't.
@@ -33,14 +33,14 @@ pub type Game {
 
   // The original is of the level's road and has no call in it, and a replay is of the very same
   // road.
-  claim @original.road == levels.all[@level_index].road and @original.advice is none
-  claim if @replay is some(replay) { replay.road == @original.road and replay.advice is not none }
-  claim if @replay is some(replay) { replay.value == Run.new(replay.road, replay.advice) }
+  claim @original.road == levels.all[@level_index].road and @original.call is none
+  claim if @replay is some(replay) { replay.road == @original.road and replay.call is not none }
+  claim if @replay is some(replay) { replay.value == Run.new(replay.road, replay.call) }
   claim if @motion == :replaying { @replay is not none and @draft is none }
 
   // Every call keeps to the radio's limits.
   claim if @draft is some(draft) { levels.can_ask_for(draft.speed, draft.seconds) }
-  claim if @replay is some(replay) and replay.advice is some(call) {
+  claim if @replay is some(replay) and replay.call is some(call) {
     levels.can_call(levels.all[@level_index], call)
   }
 
@@ -97,13 +97,13 @@ pub type Game {
         logbook.has_call((old @logbooks)[index], entry.call)
           or (index == old @level_index
             and old @replay is some(replay)
-            and replay.advice == entry.call)
+            and replay.call == entry.call)
       }
     }
   }
 
   claim every method except [send_call, start_replay] {
-    if @replay is some(replay) and replay.advice is some(call) {
+    if @replay is some(replay) and replay.call is some(call) {
       @level_index == old @level_index
         and (@replay == old @replay or logbook.has_call((old @logbooks)[@level_index], call))
     }

@@ -3,7 +3,7 @@ import ./causes { Spot }
 import ./driving { Kind, cruising_speed, mile, mph }
 import ./score { StarCosts }
 import ./target { Target }
-import ./traffic { Advice, Road, Run, Vehicle }
+import ./traffic { Call, Road, Run, Vehicle }
 
 // The speeds and lengths of time that a call can ask for.
 pub const speed_step = 5 * mph
@@ -24,7 +24,7 @@ pub data Level {
   target: Target,
   star_costs: StarCosts,
   // One call that meets the target. Hints give it away a piece at a time.
-  solution: Advice,
+  solution: Call,
 }
 
 pub type Refusal = no_radio | out_of_range
@@ -46,7 +46,7 @@ pub spec fn can_ask_for(speed: Int, seconds: Int) -> Bool {
 }
 
 // Whether the radio can make this call on this level.
-pub spec fn can_call(level: Level, call: Advice) -> Bool {
+pub spec fn can_call(level: Level, call: Call) -> Bool {
   level.road.vehicles.get(call.driver) is some(vehicle)
     and vehicle.has_radio
     and call.start >= level.radio_from
@@ -54,7 +54,7 @@ pub spec fn can_call(level: Level, call: Advice) -> Bool {
 }
 
 // Whether a player could have made this call, for one that comes from a file.
-pub fn Level.allows(self, call: Advice) -> Bool {
+pub fn Level.allows(self, call: Call) -> Bool {
   claim result == (can_call(self, call) and call.start <= @road.seconds)
 
   call.driver < @road.vehicles.size
@@ -120,7 +120,7 @@ pub const all: List<Level> = [
     foot: 117 * tenth,
     target: Target { lowest_speed: 5 * mph, summit: 131 * tenth, deadline: 210 },
     star_costs: StarCosts { two: 450, three: 250 },
-    solution: Advice { driver: 3, start: 10, speed: 40 * mph, seconds: 45 },
+    solution: Call { driver: 3, start: 10, speed: 40 * mph, seconds: 45 },
   },
   Level {
     title: "Three Radios",
@@ -134,7 +134,7 @@ pub const all: List<Level> = [
     foot: 238 * tenth,
     target: Target { lowest_speed: 15 * mph, summit: 253 * tenth, deadline: 200 },
     star_costs: StarCosts { two: 700, three: 550 },
-    solution: Advice { driver: 10, start: 15, speed: 45 * mph, seconds: 75 },
+    solution: Call { driver: 10, start: 15, speed: 45 * mph, seconds: 75 },
   },
   Level {
     title: "Red Herring",
@@ -148,7 +148,7 @@ pub const all: List<Level> = [
     foot: 364 * tenth,
     target: Target { lowest_speed: 20 * mph, summit: 379 * tenth, deadline: 190 },
     star_costs: StarCosts { two: 450, three: 250 },
-    solution: Advice { driver: 12, start: 30, speed: 45 * mph, seconds: 60 },
+    solution: Call { driver: 12, start: 30, speed: 45 * mph, seconds: 60 },
   },
   Level {
     title: "Out of Range",
@@ -163,7 +163,7 @@ pub const all: List<Level> = [
     radio_from: 30,
     target: Target { lowest_speed: 15 * mph, summit: 492 * tenth, deadline: 200 },
     star_costs: StarCosts { two: 750, three: 500 },
-    solution: Advice { driver: 8, start: 30, speed: 40 * mph, seconds: 55 },
+    solution: Call { driver: 8, start: 30, speed: 40 * mph, seconds: 55 },
   },
   Level {
     title: "Miles Back",
@@ -178,6 +178,6 @@ pub const all: List<Level> = [
     radio_from: 15,
     target: Target { lowest_speed: 10 * mph, summit: 613 * tenth, deadline: 600 },
     star_costs: StarCosts { two: 1000, three: 750 },
-    solution: Advice { driver: 10, start: 15, speed: 35 * mph, seconds: 70 },
+    solution: Call { driver: 10, start: 15, speed: 35 * mph, seconds: 70 },
   },
 ]

@@ -1,15 +1,15 @@
 import ./causes
 import ./target { Verdict }
 
-fn verdict(level: Level, advice: Advice?) -> Verdict {
-  target.judge(Run.new(level.road, advice), level.target)
+fn verdict(level: Level, call: Call?) -> Verdict {
+  target.judge(Run.new(level.road, call), level.target)
 }
 
 fn origin_of_standstill(run: Run) -> Spot {
   causes.chain_from(run, opening_spot(run)).last() else panic("the last driver never braked")
 }
 
-test "each level's advice meets its target, and can be given" {
+test "each level's solution meets its target, and can be sent" {
   level = all[each(0..all.size)]
   call = level.solution
   expect verdict(level, call) == :dissolved
@@ -47,9 +47,9 @@ test "no level is won by a call that's too slight, too late or too heavy" {
   level = all[each(0..all.size)]
   call = level.solution
   wrong = each(
-    Advice { ..call, seconds: shortest_call },
-    Advice { ..call, start: call.start + 60 },
-    Advice { ..call, speed: slowest_call, seconds: longest_call },
+    Call { ..call, seconds: shortest_call },
+    Call { ..call, start: call.start + 60 },
+    Call { ..call, speed: slowest_call, seconds: longest_call },
   )
   expect verdict(level, wrong) != :dissolved
 }

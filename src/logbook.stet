@@ -4,7 +4,7 @@ import parallel
 import ./levels
 import ./score { Attempt, Stars }
 import ./target
-import ./traffic { Advice, Run }
+import ./traffic { Call, Run }
 
 pub type Logbook { pub readonly level_index: Size, pub readonly entries: List<Attempt> = [] }
   claim @level_index < levels.all.size
@@ -20,24 +20,24 @@ pub type Logbook { pub readonly level_index: Size, pub readonly entries: List<At
     every earlier in 0..at { @entries[earlier].call != entry.call }
   }
 
-spec fn can_make(level_index: Int, call: Advice) -> Bool {
+spec fn can_make(level_index: Int, call: Call) -> Bool {
   levels.all.get(level_index) is some(level)
     and levels.can_call(level, call)
     and call.start <= level.road.seconds
 }
 
-pub spec fn can_hold(level_index: Int, calls: [Advice]) -> Bool {
+pub spec fn can_hold(level_index: Int, calls: [Call]) -> Bool {
   every at, call in calls {
     can_make(level_index, call) and every earlier in 0..at { calls[earlier] != call }
   }
 }
 
-pub spec fn has_calls(logbook: Logbook, calls: [Advice]) -> Bool {
+pub spec fn has_calls(logbook: Logbook, calls: [Call]) -> Bool {
   logbook.entries.size == calls.size
     and every at, call in calls { logbook.entries[at].call == call }
 }
 
-pub spec fn has_call(logbook: Logbook, call: Advice) -> Bool {
+pub spec fn has_call(logbook: Logbook, call: Call) -> Bool {
   any entry in logbook.entries { entry.call == call }
 }
 
@@ -70,7 +70,7 @@ pub spec fn can_spare(logbook: Logbook, at: Int) -> Bool {
   }
 }
 
-fn attempt(level_index: Size, call: Advice) -> Attempt {
+fn attempt(level_index: Size, call: Call) -> Attempt {
   claim result.call == call
   claim (result.outcome.verdict == :dissolved)
     == target.is_met(Run.new(levels.all[level_index].road, call), levels.all[level_index].target)
@@ -86,7 +86,7 @@ pub fn Logbook.new(level_index: Size) -> Logbook {
 }
 
 // Returns none if no logbook of this level could have these calls.
-pub fn Logbook.restore(level_index: Size, calls: [Advice]) -> Logbook? {
+pub fn Logbook.restore(level_index: Size, calls: [Call]) -> Logbook? {
   require level_index < levels.all.size
 
   claim (result is not none) == can_hold(level_index, calls)
@@ -102,10 +102,10 @@ pub fn Logbook.restore(level_index: Size, calls: [Advice]) -> Logbook? {
   Logbook { level_index, entries: parallel.map(calls, call => attempt(level_index, call)) }
 }
 
-pub fn Logbook.calls(self) -> List<Advice> { @entries.map(entry => entry.call) }
+pub fn Logbook.calls(self) -> List<Call> { @entries.map(entry => entry.call) }
 
 // Adds the call, unless it's a repeat.
-pub fn Logbook.enter(edit self, call: Advice) {
+pub fn Logbook.enter(edit self, call: Call) {
   require levels.all[@level_index].allows(call)
 
   claim @level_index == old @level_index

@@ -1,9 +1,9 @@
 import ./driving { mph }
-import ./traffic { Advice }
+import ./traffic { Call }
 
 test "the widest cells fit their columns" {
   var logbook = Logbook.new(4)
-  logbook.enter(Advice { driver: 127, start: 860, speed: 10 * mph, seconds: 120 })
+  logbook.enter(Call { driver: 127, start: 860, speed: 10 * mph, seconds: 120 })
   expect cell(logbook, 0, :driver) == "#128 Dolly"
   for column in Column.all {
     expect max(cell(logbook, 0, column).char_count(), column.title.size) <= column.width
@@ -14,6 +14,6 @@ test "the widest cells fit their columns" {
 
 test "an entry says so if someone never reaches the summit" {
   var logbook = Logbook.new(0)
-  logbook.enter(Advice { driver: 23, start: 180, speed: 10 * mph, seconds: 120 })
+  logbook.enter(Call { driver: 23, start: 180, speed: 10 * mph, seconds: 120 })
   expect cell(logbook, 0, :summit) == "never"
 }

@@ -1,7 +1,7 @@
 // What a call costs, and the stars that it earns.
 import ./driving { cruising_speed, mph }
 import ./target { Outcome }
-import ./traffic { Advice }
+import ./traffic { Call }
 
 pub const most_stars = 3
 pub type Stars = Int where 0 <= it <= most_stars
@@ -10,12 +10,12 @@ pub type Stars = Int where 0 <= it <= most_stars
 pub data StarCosts { two: Size, three: Size } where three <= two
 
 // A call, and how its replay turned out.
-pub data Attempt { call: Advice, outcome: Outcome }
+pub data Attempt { call: Call, outcome: Outcome }
 
 // What claims use in place of `cost`.
-spec fn cost_of(call: Advice) -> Int { (55 - call.speed / mph) * call.seconds }
+spec fn cost_of(call: Call) -> Int { (55 - call.speed / mph) * call.seconds }
 
-pub fn cost(call: Advice) -> Int {
+pub fn cost(call: Call) -> Int {
   claim result == cost_of(call)
 
   (cruising_speed / mph - call.speed / mph) * call.seconds

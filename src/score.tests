@@ -1,5 +1,5 @@
-fn call_of(speed: Int, seconds: Size) -> Advice {
-  Advice { driver: 0, start: 0, speed: speed * mph, seconds }
+fn call_of(speed: Int, seconds: Size) -> Call {
+  Call { driver: 0, start: 0, speed: speed * mph, seconds }
 }
 
 expect cost(call_of(25, 5)) == 150 and cost(call_of(40, 45)) == 675

@@ -6,7 +6,7 @@ import server/scenarios {
 }
 import ./levels { Level }
 import ./main
-import ./traffic { Advice }
+import ./traffic { Call }
 
 const up = "\x1b[A"
 const down = "\x1b[B"
@@ -71,7 +71,7 @@ test "a killed game loses nothing but the call whose replay hadn't finished" wit
 
 // The keys that open the radio and draft this call, wherever the cursor is and whatever the last
 // call was. Each setting is turned all the way down, and then up to where it belongs.
-fn keys_to_draft(call: Advice, level: Level) -> Text {
+fn keys_to_draft(call: Call, level: Level) -> Text {
   vehicles = level.road.vehicles
   radios_ahead = vehicles[..call.driver].count(vehicle => vehicle.has_radio)
   driver = down + page_up.repeat(vehicles.size.ceil_div(10)) + down.repeat(radios_ahead)
@@ -233,7 +233,7 @@ test "whatever fails, a star that was shown while saving is still there next tim
   })
 }
 
-fn saved_calls(level_index: Size) -> List<Advice> {
+fn saved_calls(level_index: Size) -> List<Call> {
   kept = saved.decode(read_file("game") else panic("it's gone")) else panic("it's damaged")
   kept.levels[level_index].calls
 }

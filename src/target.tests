@@ -1,10 +1,10 @@
 import ./driving { Kind, mile, mph }
-import ./traffic { Advice, Road, Vehicle }
+import ./traffic { Call, Road, Vehicle }
 
 // One empty truck, which is told to slow to 48 mph for a moment.
 fn lone_truck() -> Run {
   road = Road { vehicles: [Vehicle { kind: :empty }], start: 0, bump: 0, seconds: 100 }
-  Run.new(road, Advice { driver: 0, start: 5, speed: 48 * mph, seconds: 10 })
+  Run.new(road, Call { driver: 0, start: 5, speed: 48 * mph, seconds: 10 })
 }
 
 test "a target is met at exactly its speed and its deadline" {

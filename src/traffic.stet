@@ -7,17 +7,14 @@ pub data Vehicle { kind: Kind, spare_gap: Size = 0, has_radio: Bool = true }
 // `start` is where the first vehicle is at second 0.
 pub data Road { vehicles: List<Vehicle>, start: Int, bump: Int, seconds: Size }
 
-// From second `start`, this driver eases off to `speed`, and `seconds` later drives on as usual.
-pub data Advice { driver: Size, start: Size, speed: Speed, seconds: Size }
+// A radio call, which SPEC.md describes as advice. From second `start`, this driver eases off to
+// `speed`, and `seconds` later drives on as usual.
+pub data Call { driver: Size, start: Size, speed: Speed, seconds: Size }
 
 // One vehicle's state at each second.
 pub type Track = List<State>
 
-pub type Run {
-  pub readonly road: Road,
-  pub readonly advice: Advice?,
-  pub readonly tracks: List<Track>,
-}
+pub type Run { pub readonly road: Road, pub readonly call: Call?, pub readonly tracks: List<Track> }
   claim @tracks.size == @road.vehicles.size
   claim every track in @tracks { track.size == @road.seconds + 1 }
 
@@ -33,10 +30,10 @@ pub type Run {
   }
 
   claim every driver, track in @tracks { is_possible(@road.vehicles[driver].kind, track) }
-  claim every driver, track in @tracks { is_explained(@road, @advice, driver, track) }
+  claim every driver, track in @tracks { is_explained(@road, @call, driver, track) }
   claim every driver in 1..@tracks.size { blames_fairly(@tracks[driver], @tracks[driver - 1]) }
   claim every driver, track in @tracks {
-    is_driven(@road, @advice, driver, if driver == 0 { [] } else { @tracks[driver - 1] }, track)
+    is_driven(@road, @call, driver, if driver == 0 { [] } else { @tracks[driver - 1] }, track)
   }
 
 // The vehicle moves by its speed, which never changes faster than it's able to.
@@ -48,7 +45,7 @@ spec fn is_possible(kind: Kind, track: [State]) -> Bool {
 }
 
 // Just the steps that lose speed have a cause, and it's one that this driver faced at that time.
-spec fn is_explained(road: Road, advice: Advice?, driver: Int, track: [State]) -> Bool {
+spec fn is_explained(road: Road, call: Call?, driver: Int, track: [State]) -> Bool {
   kind = road.vehicles[driver].kind
   every second in 1..track.size {
     before = track[second - 1]
@@ -57,9 +54,9 @@ spec fn is_explained(road: Road, advice: Advice?, driver: Int, track: [State]) -
         none => true
         some(:vehicle_ahead) => driver > 0
         some(:bump) => kind.bump_speed is not none and before.position - kind.length < road.bump
-        some(:advice) => advice is some(call)
-          and call.driver == driver
-          and call.start < second <= call.start + call.seconds
+        some(:call) => call is some(sent)
+          and sent.driver == driver
+          and sent.start < second <= sent.start + sent.seconds
       }
   }
 }
@@ -76,25 +73,19 @@ spec fn blames_fairly(track: [State], leader: [State]) -> Bool {
 }
 
 // Each state is the one that the driving rules give.
-spec fn is_driven(
-  road: Road,
-  advice: Advice?,
-  driver: Size,
-  leader: [State],
-  track: [State],
-) -> Bool {
+spec fn is_driven(road: Road, call: Call?, driver: Size, leader: [State], track: [State]) -> Bool {
   first_state(road, driver, leader) returns _
     and track[0] == first_state(road, driver, leader)
     and every second in 0..road.seconds {
-      next_state(road, advice, driver, leader, second, track[second]) returns _
-        and track[second + 1] == next_state(road, advice, driver, leader, second, track[second])
+      next_state(road, call, driver, leader, second, track[second]) returns _
+        and track[second + 1] == next_state(road, call, driver, leader, second, track[second])
     }
 }
 
-// This is the only way in which advice reaches a driver.
-pub fn advised_speed(advice: Advice?, driver: Size, second: Size) -> Speed? {
-  call = try advice
-  if call.driver == driver and 0 <= second - call.start < call.seconds { call.speed } else { none }
+// This is the only way in which a call reaches a driver.
+pub fn asked_speed(call: Call?, driver: Size, second: Size) -> Speed? {
+  sent = try call
+  if sent.driver == driver and 0 <= second - sent.start < sent.seconds { sent.speed } else { none }
 }
 
 fn seen_from_behind(kind: Kind, state: State) -> Ahead {
@@ -115,7 +106,7 @@ fn first_state(road: Road, driver: Size, leader: [State]) -> State {
 
 fn next_state(
   road: Road,
-  advice: Advice?,
+  call: Call?,
   driver: Size,
   leader: [State],
   second: Size,
@@ -124,27 +115,27 @@ fn next_state(
   scene = Scene {
     bump: road.bump,
     ahead: vehicle_ahead(road, driver, leader, second),
-    advised_speed: advised_speed(advice, driver, second),
+    asked_speed: asked_speed(call, driver, second),
   }
 
   driving.step(road.vehicles[driver].kind, now, scene)
 }
 
 // A driver responds to no other vehicle than the one ahead, whose track is `leader`.
-fn drive(road: Road, advice: Advice?, driver: Size, leader: [State]) -> Track {
+fn drive(road: Road, call: Call?, driver: Size, leader: [State]) -> Track {
   proved require driver < road.vehicles.size
   proved require if driver > 0 {
     leader.size == road.seconds + 1
       and leader[0].speed == cruising_speed
       and is_possible(road.vehicles[driver - 1].kind, leader)
-      and is_explained(road, advice, driver - 1, leader)
+      and is_explained(road, call, driver - 1, leader)
   }
 
   claim result.size == road.seconds + 1 and result[0].speed == cruising_speed
   claim result[0].cause is none
   claim is_possible(road.vehicles[driver].kind, result)
-  claim is_explained(road, advice, driver, result)
-  claim is_driven(road, advice, driver, leader, result)
+  claim is_explained(road, call, driver, result)
+  claim is_driven(road, call, driver, leader, result)
   claim if driver > 0 { blames_fairly(result, leader) }
   claim if driver > 0 {
     every second in 0..=road.seconds {
@@ -159,30 +150,30 @@ fn drive(road: Road, advice: Advice?, driver: Size, leader: [State]) -> Track {
         and (driving.is_undisturbed(track[second], ahead) or has_braked_before(leader, second + 1))
     }
 
-    track.push(next_state(road, advice, driver, leader, second, track[second]))
+    track.push(next_state(road, call, driver, leader, second, track[second]))
   }
 
   track
 }
 
-pub fn Run.new(road: Road, advice: Advice?) -> Run uses nothing {
-  claim result.road == road and result.advice == advice
+pub fn Run.new(road: Road, call: Call?) -> Run uses nothing {
+  claim result.road == road and result.call == call
 
   var tracks = List<Track>()
   for driver in 0..road.vehicles.size {
-    tracks.push(drive(road, advice, driver, if driver == 0 { [] } else { tracks[driver - 1] }))
+    tracks.push(drive(road, call, driver, if driver == 0 { [] } else { tracks[driver - 1] }))
   }
 
-  Run { road, advice, tracks }
+  Run { road, call, tracks }
 }
 
-// What the driver would do while following this advice, if the road ahead were open. It begins with
-// their state at the advice's start.
-pub fn Run.plan(self, advice: Advice) -> Track {
-  kind = @road.vehicles[advice.driver].kind
-  scene = Scene { bump: @road.bump, advised_speed: advice.speed }
-  var track: Track = [@tracks[advice.driver][advice.start]]
-  for second in 0..advice.seconds { track.push(driving.step(kind, track[second], scene)) }
+// What the driver would do while following this call, if the road ahead were open. It begins with
+// their state at the call's start.
+pub fn Run.plan(self, call: Call) -> Track {
+  kind = @road.vehicles[call.driver].kind
+  scene = Scene { bump: @road.bump, asked_speed: call.speed }
+  var track: Track = [@tracks[call.driver][call.start]]
+  for second in 0..call.seconds { track.push(driving.step(kind, track[second], scene)) }
   track
 }
 
@@ -209,14 +200,10 @@ spec fn scene_faced(run: Run, driver: Size, second: Size) -> Scene {
     Ahead { rear: leader.position - run.road.vehicles[driver - 1].kind.length, speed: leader.speed }
   }
 
-  is_called = run.advice is some(call)
+  is_called = run.call is some(call)
     and call.driver == driver
     and call.start <= second < call.start + call.seconds
-  Scene {
-    bump: run.road.bump,
-    ahead,
-    advised_speed: if is_called { run.advice?.speed } else { none },
-  }
+  Scene { bump: run.road.bump, ahead, asked_speed: if is_called { run.call?.speed } else { none } }
 }
 
 // In every run, a recorded cause is the limit that set the driver's speed, of those that they
@@ -263,8 +250,8 @@ pub proof fn old_braking_is_never_blamed(run: Run, driver: Size, calm: Size, sec
 
 // For as long as the call lasts, the driver loses at least half a mile an hour each second until
 // they're down to its speed, and then doesn't go above it.
-pub proof fn a_called_driver_eases_off(run: Run, call: Advice, second: Size) {
-  require run.advice == call, call.driver < run.tracks.size, second < run.road.seconds
+pub proof fn a_called_driver_eases_off(run: Run, call: Call, second: Size) {
+  require run.call == call, call.driver < run.tracks.size, second < run.road.seconds
   require call.start <= second < call.start + call.seconds
 
   spec track = run.tracks[call.driver]
@@ -293,23 +280,23 @@ pub proof fn a_delicate_load_slows_for_the_bump(run: Run, driver: Size, second: 
   if second > 0 { a_delicate_load_slows_for_the_bump(run, driver, second - 1) }
 }
 
-// Advice can't reach a driver who is ahead of the one who gets it, or anyone before it starts.
-spec fn is_out_of_reach(advice: Advice?, driver: Int, second: Int) -> Bool {
-  if advice is some(call) { driver < call.driver or second <= call.start } else { true }
+// A call can't reach a driver who is ahead of the one who gets it, or anyone before it starts.
+spec fn is_out_of_reach(call: Call?, driver: Int, second: Int) -> Bool {
+  if call is some(sent) { driver < sent.driver or second <= sent.start } else { true }
 }
 
-// Two runs on one road agree everywhere if they have the same advice, and otherwise wherever the
-// advice can't reach.
-pub proof fn replays_differ_only_through_advice(a: Run, b: Run, driver: Size, second: Size) {
+// Two runs on one road agree everywhere if they have the same call, and otherwise wherever the
+// call can't reach.
+pub proof fn replays_differ_only_through_calls(a: Run, b: Run, driver: Size, second: Size) {
   require a.road == b.road, driver < a.tracks.size, second <= a.road.seconds
-  require a.advice == b.advice
-    or (is_out_of_reach(a.advice, driver, second) and is_out_of_reach(b.advice, driver, second))
+  require a.call == b.call
+    or (is_out_of_reach(a.call, driver, second) and is_out_of_reach(b.call, driver, second))
   decreases driver + second
 
   claim a.tracks[driver][second] == b.tracks[driver][second]
 
-  if second > 0 { replays_differ_only_through_advice(a, b, driver, second - 1) }
+  if second > 0 { replays_differ_only_through_calls(a, b, driver, second - 1) }
   if driver > 0 {
-    replays_differ_only_through_advice(a, b, driver - 1, max(second - 1, 0))
+    replays_differ_only_through_calls(a, b, driver - 1, max(second - 1, 0))
   }
 }

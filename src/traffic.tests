@@ -25,13 +25,13 @@ test "a brief slowdown at the bump deepens into a standstill further back" {
 }
 
 test "easing off early dissolves the jam, and easing off late doesn't" {
-  early = Advice { driver: 3, start: 0, speed: 40 * mph, seconds: 60 }
+  early = Call { driver: 3, start: 0, speed: 40 * mph, seconds: 60 }
   expect lowest_mph(Run.new(trucks_behind(:eggs), early)).all(speed => speed >= 20)
-  expect lowest_mph(Run.new(trucks_behind(:eggs), Advice { ..early, start: 35 })).has(0)
+  expect lowest_mph(Run.new(trucks_behind(:eggs), Call { ..early, start: 35 })).has(0)
 }
 
-test "advice lasts for as long as it says" {
-  run = Run.new(convoy([:empty]), Advice { driver: 0, start: 2, speed: 40 * mph, seconds: 3 })
+test "a call lasts for as long as it says" {
+  run = Run.new(convoy([:empty]), Call { driver: 0, start: 2, speed: 40 * mph, seconds: 3 })
   expect run.tracks[0][..8].map(state => Int(state.speed))
     == [550, 550, 550, 543, 536, 529, 541, 550]
 }
@@ -41,7 +41,7 @@ test "an empty road has no tracks" { expect Run.new(convoy([]), none).tracks.is_
 test "a call takes effect a second later, and spreads back by one driver a second at most" {
   road = trucks_behind(:eggs)
   original = Run.new(road, none)
-  replay = Run.new(road, Advice { driver: 3, start: 10, speed: 40 * mph, seconds: 60 })
+  replay = Run.new(road, Call { driver: 3, start: 10, speed: 40 * mph, seconds: 60 })
   expect replay.tracks[..3] == original.tracks[..3]
   expect replay.tracks[3][11] != original.tracks[3][11]
   for driver in 3..road.vehicles.size {
@@ -52,10 +52,10 @@ test "a call takes effect a second later, and spreads back by one driver a secon
 
 test "a plan is what the driver really does, unless the vehicle ahead gets in the way" {
   road = trucks_behind(:eggs)
-  enough = Advice { driver: 3, start: 5, speed: 40 * mph, seconds: 60 }
+  enough = Call { driver: 3, start: 5, speed: 40 * mph, seconds: 60 }
   original = Run.new(road, none)
   expect original.plan(enough) == Run.new(road, enough).tracks[3][5..66]
 
-  too_little = Advice { ..enough, speed: 50 * mph }
+  too_little = Call { ..enough, speed: 50 * mph }
   expect original.plan(too_little) != Run.new(road, too_little).tracks[3][5..66]
 }

@@ -40,14 +40,14 @@ pub fn Trail.ending(self, run: Run, original: Run) -> Ending {
     (result == :added_to_by_call) == (not avoids_call(run, self))
       and (result == :changed_by_call) == (avoids_call(run, self) and not is_same)
       and (result is :in_spite_of_call(_))
-        == (avoids_call(run, self) and is_same and run.advice is not none)
+        == (avoids_call(run, self) and is_same and run.call is not none)
   }
 
   claim result.finds_cause() == (ends_at_bump(run, self) and explains_a_stop(run, original, self))
 
   origin = @links[@links.size - 1]
   if causes.state_at(run, origin).cause != :bump { return :began_with_call }
-  if @links.any(link => causes.state_at(run, link).cause == :advice) { return :added_to_by_call }
+  if @links.any(link => causes.state_at(run, link).cause == :call) { return :added_to_by_call }
 
   // A driver can be held back, or spared, without braking for the call, so it takes the original to
   // tell.
@@ -60,7 +60,7 @@ pub fn Trail.ending(self, run: Run, original: Run) -> Ending {
   }
 
   first_stop = @links.first_where(link => causes.state_at(run, link).speed == 0)
-  if run.advice is not none { return :in_spite_of_call(has_stop: first_stop is not none) }
+  if run.call is not none { return :in_spite_of_call(has_stop: first_stop is not none) }
   if first_stop is some(stop) { return :made_the_jam(stop) }
 
   // A trail that runs along the front of a wave has no stop on it, even if its drivers go on to
@@ -92,7 +92,7 @@ pub spec fn explains_a_stop(run: Run, original: Run, trail: Trail) -> Bool {
 // Whether no link of the trail is braking for the call.
 spec fn avoids_call(run: Run, trail: Trail) -> Bool {
   every link in trail.links {
-    causes.is_in(run, link) and causes.recorded_at(run, link).cause != :advice
+    causes.is_in(run, link) and causes.recorded_at(run, link).cause != :call
   }
 }
 

@@ -103,7 +103,7 @@ fn show_heading(game: Game, is_saving: Bool) {
   }
 
   ui.label(" {words.outcome(game)}", style: Style { color })
-  if game.run().advice is some(call) { ui.label(" {words.score_line(game, call)}") }
+  if game.run().call is some(call) { ui.label(" {words.score_line(game, call)}") }
 }
 
 fn show_mark(name: Str, is_earned: Bool) {
@@ -121,7 +121,7 @@ fn chart_of(game: Game, columns: Size, rows: Size) -> Chart {
   if game.known_bump() is some(position) { landmarks.push(Landmark { name: "bump", position }) }
 
   trail: List<Spot> = if game.trail is some(found) { found.followed() } else { [] }
-  plan = if game.drafted_advice() is some(advice) { game.run().plan(advice) } else { [] }
+  plan = if game.drafted_call() is some(call) { game.run().plan(call) } else { [] }
   window = if game.is_close_up { close_up(game, columns, rows) } else { whole_climb(game.level()) }
   Chart {
     run: game.run(),

@@ -1,7 +1,7 @@
 // A Session runs the view with no terminal.
 import ./driving { mph }
 import ./score
-import ./traffic { Advice }
+import ./traffic { Call }
 
 const up = "\x1b[A"
 const down = "\x1b[B"
@@ -42,13 +42,13 @@ fn Player.wait(edit self, frames: Int) {
 }
 
 // Makes this call with the keys alone, whatever the last one was.
-fn Player.call(edit self, call: Advice) {
+fn Player.call(edit self, call: Call) {
   @press("r{home}{right.repeat(call.start)}")
   while @game.cursor.driver > call.driver { @press(up) }
   while @game.cursor.driver < call.driver { @press(down) }
   @press("-".repeat(10) + "+".repeat((call.speed - levels.slowest_call) / levels.speed_step))
   @press("<".repeat(25) + ">".repeat((call.seconds - levels.shortest_call) / levels.seconds_step))
-  expect @game.drafted_advice() == call
+  expect @game.drafted_call() == call
   @press("\r")
 }
 
@@ -181,23 +181,23 @@ test "a replay plays from the start, and only then gives its result" {
 
 test "a call that fails shows where, and can be changed or withdrawn" {
   var player = Player.new()
-  late = Advice { ..levels.all[0].solution, start: 60 }
+  late = Call { ..levels.all[0].solution, start: 60 }
   player.call(late)
   player.press("\r")
   expect player.game.state().speed == 0 and player.screen().contains("Someone got too slow")
   expect not player.game.has_won()
 
   player.press("r")
-  expect player.game.drafted_advice() == late and player.game.run().advice is none
+  expect player.game.drafted_call() == late and player.game.run().call is none
   player.press(escape)
-  expect player.game.run().advice == late
+  expect player.game.run().call == late
   player.press("x")
   expect player.screen().contains("No call: 11 brought to a stop, all over the summit by 3:47")
 }
 
 test "making everyone crawl doesn't win" {
   var player = Player.new()
-  player.call(Advice { driver: 2, start: 0, speed: 100, seconds: 120 })
+  player.call(Call { driver: 2, start: 0, speed: 100, seconds: 120 })
   player.press("\r")
   expect not player.game.has_won()
 }
@@ -212,7 +212,7 @@ test "a driver with no radio can't be called, and the arrows skip such drivers" 
 
 test "nobody can be called while the radio is out of range" {
   var player = Player.new(3)
-  player.call(Advice { ..levels.all[3].solution, start: 29 })
+  player.call(Call { ..levels.all[3].solution, start: 29 })
   expect player.screen().contains("out of range until 0:30") and player.game.draft is not none
 }
 
@@ -243,7 +243,7 @@ test "a screen of any size can be drawn" (columns: u8, rows: u8, is_close_up: Bo
 // Checks what has to hold on every screen, whatever was pressed to get there.
 fn Player.check(edit self) {
   (level, run) = (@game.level(), @game.run())
-  if run.advice is some(call) {
+  if run.call is some(call) {
     expect level.refusal(call.driver, call.start) is none
     expect levels.slowest_call <= call.speed <= levels.fastest_call
     expect levels.shortest_call <= call.seconds <= levels.longest_call
@@ -280,7 +280,7 @@ test "no keys break the game's rules, or win it without a call that meets the ta
 
     player.check()
     if player.game.level_index == level_before and player.game.has_won() and not had_won {
-      expect player.game.run().advice is not none and player.game.verdict() == :dissolved
+      expect player.game.run().call is not none and player.game.verdict() == :dissolved
     }
   }
 }
@@ -299,7 +299,7 @@ test "the whole story of each level fits on a narrow screen" {
 
 test "canceling a changed call doesn't leave the original's trail on the replay" {
   var player = Player.new()
-  player.call(Advice { ..levels.all[0].solution, start: 60 })
+  player.call(Call { ..levels.all[0].solution, start: 60 })
   player.press("\rttr{escape}")
   player.check()
 }
@@ -324,7 +324,7 @@ test "the radio shows the cost of the draft" {
 
 // Calls the driver with this number on the screen, and skips to the result.
 fn Player.try_call(edit self, number: Size, start: Size, speed: Int, seconds: Size) {
-  @call(Advice { driver: number - 1, start, speed: speed * mph, seconds })
+  @call(Call { driver: number - 1, start, speed: speed * mph, seconds })
   @press("\r")
 }
 

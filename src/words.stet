@@ -4,7 +4,7 @@ import ./driving { Cause }
 import ./game { Game, hint_count }
 import ./score { Attempt, Stars }
 import ./target { Outcome, Target }
-import ./traffic { Advice }
+import ./traffic { Call }
 import ./trails { Ending }
 import ./units
 
@@ -21,7 +21,7 @@ pub fn target_line(goal: Target) -> Text {
 // How the run that's on the chart turned out.
 pub fn outcome(game: Game) -> Text {
   if game.motion == :replaying { return "Replay: on its way…" }
-  if game.run().advice is none { return no_call_outcome(game) }
+  if game.run().call is none { return no_call_outcome(game) }
   "Replay: {summary(game, target.outcome_of(game.run(), game.level().target))}"
 }
 
@@ -47,7 +47,7 @@ table star_count(stars: Stars) -> Str {
 }
 
 // What the call that's on the chart earned, and how it compares with the level's best.
-pub fn score_line(game: Game, call: Advice) -> Text {
+pub fn score_line(game: Game, call: Call) -> Text {
   if game.motion == :replaying { return "Cost {score.cost(call)}." }
   logbook = game.logbook()
   entry = logbook.entries.first_where(made => made.call == call) else panic("it wasn't entered")
@@ -66,12 +66,12 @@ pub fn score_line(game: Game, call: Advice) -> Text {
 
 pub const best_call_stays = "Your best call can't be deleted until another is as good."
 
-fn radio_call(call: Advice) -> Text {
+fn radio_call(call: Call) -> Text {
   "\"{driver_name(call.driver)}, at {units.clock(call.start)} ease off to {units.speed(call.speed)} for {call.seconds} seconds.\""
 }
 
 // Each gives away more of a call that wins.
-pub fn hints(call: Advice) -> [Text; hint_count] {
+pub fn hints(call: Call) -> [Text; hint_count] {
   [
     "Try {driver_name(call.driver)}, a little way behind the driver who began it.",
     "Make the call at {units.clock(call.start)}, well before the wave arrives.",
@@ -94,7 +94,7 @@ pub fn status(game: Game) -> Text {
 
 // What the driver at the cursor is doing, and why.
 pub fn story(game: Game) -> Text {
-  if game.drafted_advice() is some(call) {
+  if game.drafted_call() is some(call) {
     return "Radio: {radio_call(call)} Cost {score.cost(call)}."
   }
 
@@ -116,10 +116,10 @@ pub fn story(game: Game) -> Text {
 fn holding(game: Game) -> Text {
   speed = game.state().speed
 
-  // A driver's speed comes from the advice that they had a second earlier.
-  advised = traffic.advised_speed(game.run().advice, game.cursor.driver, game.cursor.second - 1)
-  if advised != speed { return "Holding a steady speed." }
-  "Holding {units.speed(speed)}, {reason(game, :advice)}."
+  // A driver's speed comes from what was asked of them a second earlier.
+  asked = traffic.asked_speed(game.run().call, game.cursor.driver, game.cursor.second - 1)
+  if asked != speed { return "Holding a steady speed." }
+  "Holding {units.speed(speed)}, {reason(game, :call)}."
 }
 
 fn braking(game: Game) -> Text {
@@ -133,14 +133,14 @@ fn reason(game: Game, cause: Cause) -> Text {
   match cause {
     :vehicle_ahead => "because {driver_name(game.cursor.driver - 1)} had slowed ahead"
     :bump => "to nurse the load over a speed bump"
-    :advice => "as you asked on the radio"
+    :call => "as you asked on the radio"
   }
 }
 
 // What the player might do next.
 pub fn coaching(game: Game) -> Text {
   if game.draft is not none { return radio_coaching(game) }
-  if game.motion == :replaying and game.run().advice is some(call) { return radio_call(call) }
+  if game.motion == :replaying and game.run().call is some(call) { return radio_call(call) }
   if game.trail_ending() is some(ending) { return at_origin(game, ending) }
   if game.trail_at_cursor() is some(trail) {
     question = if game.state().cause == :vehicle_ahead {
@@ -152,7 +152,7 @@ pub fn coaching(game: Game) -> Text {
     return "Link {trail.at + 1}. Press t to see why {question}, or T to follow it all."
   }
 
-  if game.run().advice is not none { return verdict_coaching(game) }
+  if game.run().call is not none { return verdict_coaching(game) }
   if game.progress().has_found_cause {
     return "Press r to radio a driver. One who eases off early leaves room for the wave."
   }

@@ -3,14 +3,14 @@ import ./levels
 import ./traffic { Run }
 
 // A level, just after the replay of this call.
-fn after_replay(call: Advice, level_index: Size = 0) -> Game {
+fn after_replay(call: Call, level_index: Size = 0) -> Game {
   var game = Game.new(level_index)
   game.go_to(call.driver, call.start)
   game.open_radio()
   game.adjust_draft((call.speed - 40 * mph) / (5 * mph), (call.seconds - 20) / 5)
   game.send_call()
   game.finish_replay()
-  expect game.run().advice == call
+  expect game.run().call == call
   game
 }
 
@@ -25,7 +25,7 @@ fn Game.trace_all(edit self) {
 }
 
 test "every braking step is told with its own cause, and no other step is" {
-  var game = after_replay(Advice { driver: 3, start: 10, speed: 40 * mph, seconds: 5 })
+  var game = after_replay(Call { driver: 3, start: 10, speed: 40 * mph, seconds: 5 })
   var told = Set<Cause>()
   for driver, track in copy game.run().tracks {
     for second, state in track {
@@ -39,7 +39,7 @@ test "every braking step is told with its own cause, and no other step is" {
       // Drivers are numbered from 1 on the screen, so this is the number of the one ahead.
       expect line.contains("because #{driver} ") == (cause == :vehicle_ahead)
       expect line.contains("speed bump") == (cause == :bump)
-      expect line.contains("on the radio") == (cause == :advice)
+      expect line.contains("on the radio") == (cause == :call)
     }
   }
 
@@ -47,7 +47,7 @@ test "every braking step is told with its own cause, and no other step is" {
 }
 
 test "a call that's too heavy misses the deadline, and its wave is traced to it" {
-  var game = after_replay(Advice { driver: 2, start: 0, speed: 10 * mph, seconds: 120 })
+  var game = after_replay(Call { driver: 2, start: 0, speed: 10 * mph, seconds: 120 })
   expect outcome(game) == "Replay: slowest 6 mph, all over the summit by 4:00"
   expect coaching(game)
     == "Everyone kept rolling, but missed the deadline. Press r to change your call."
@@ -59,7 +59,7 @@ test "a call that's too heavy misses the deadline, and its wave is traced to it"
 }
 
 test "a call that's too late leaves the jam, whose cause can be found on the replay" {
-  var game = after_replay(Advice { driver: 3, start: 60, speed: 40 * mph, seconds: 45 })
+  var game = after_replay(Call { driver: 3, start: 60, speed: 40 * mph, seconds: 45 })
   expect outcome(game) == "Replay: 11 brought to a stop, all over the summit by 3:47"
 
   game.trace_all()
@@ -69,14 +69,14 @@ test "a call that's too late leaves the jam, whose cause can be found on the rep
 }
 
 test "a replay that's a second past the deadline on the screen doesn't win" {
-  game = after_replay(Advice { driver: 0, start: 0, speed: 20 * mph, seconds: 120 })
+  game = after_replay(Call { driver: 0, start: 0, speed: 20 * mph, seconds: 120 })
   expect target_line(game.level().target) == "nobody under 5 mph, all over the summit by 3:30"
   expect outcome(game) == "Replay: slowest 5 mph, all over the summit by 3:31"
   expect not game.has_won()
 }
 
 // The wave has already brought #4 down to 25.1 mph when this call takes off the last tenth.
-const slight_call = Advice { driver: 3, start: 51, speed: 25 * mph, seconds: 5 }
+const slight_call = Call { driver: 3, start: 51, speed: 25 * mph, seconds: 5 }
 
 test "a call isn't credited with the braking that came just before it" {
   var game = after_replay(slight_call)
@@ -96,7 +96,7 @@ fn CloseCall.replayed(self) -> Game {
   radios = List.filled_by(vehicles.size, at => at).filter(at => vehicles[at].has_radio)
   driver = radios[@driver % radios.size]
   wave = original.run().tracks[driver].find_where(state => state.cause is not none) else 20
-  call = Advice {
+  call = Call {
     driver,
     start: max(wave - 20 + Int(@start) % 41, original.level().radio_from),
     speed: (10 + Int(@speed) % 9 * 5) * mph,
@@ -109,7 +109,7 @@ fn CloseCall.replayed(self) -> Game {
 test "the speed that a sentence says was lost is what its own cause took off" (call: CloseCall) {
   set_time_limit(120s)
   var game = call.replayed(), lost = 0
-  driver = game.run().advice?.driver else panic("there's no call")
+  driver = game.run().call?.driver else panic("there's no call")
   track = copy game.run().tracks[driver]
   for second in 1..track.size {
     (before, now) = (track[second - 1], track[second])
@@ -125,7 +125,7 @@ test "the speed that a sentence says was lost is what its own cause took off" (c
 }
 
 test "a driver is holding the call's speed up to its last second, and the one behind isn't" {
-  var game = after_replay(Advice { driver: 11, start: 90, speed: 15 * mph, seconds: 95 })
+  var game = after_replay(Call { driver: 11, start: 90, speed: 15 * mph, seconds: 95 })
   game.go_to(11, each(160, 185))
   expect story(game) == "Holding 15 mph, as you asked on the radio."
   game.go_to(12, 160)
@@ -141,7 +141,7 @@ test "a steady speed isn't put down to a call that hasn't begun, or that asks fo
     (47, 30, "Holding a steady speed."),
     (46, 35, "Holding a steady speed."),
   )
-  var game = after_replay(Advice { driver: 1, start, speed: speed * mph, seconds: 5 })
+  var game = after_replay(Call { driver: 1, start, speed: speed * mph, seconds: 5 })
   game.go_to(1, 47)
   expect story(game) == line
 }
@@ -162,7 +162,7 @@ fn expect_each_trail_to_end_fairly(replayed: Game) {
       states = links.map(link => run.tracks[link.driver][link.second])
       states_with_no_call = links.map(link => no_call.tracks[link.driver][link.second])
       is_at_bump = game.state().cause == :bump
-      has_call = states.any(link => link.cause == :advice)
+      has_call = states.any(link => link.cause == :call)
       is_same = states.map(link => (link.position, link.speed))
         == states_with_no_call.map(link => (link.position, link.speed))
 
@@ -201,13 +201,13 @@ test "a jam that a call barely touched is traced through the call, to the bump" 
   game.retrace()
   expect game.cursor.driver == 3 and game.state().cause == :vehicle_ahead
   game.retrace()
-  expect game.cursor.driver == 3 and game.state().cause == :advice
+  expect game.cursor.driver == 3 and game.state().cause == :call
   expect coaching(game)
     == "Link 11. Press t to see why they were slow already, or T to follow it all."
 }
 
 test "deepening the Red Herring's harmless wave into a standstill doesn't find the cause" {
-  var game = after_replay(Advice { driver: 2, start: 26, speed: 15 * mph, seconds: 120 }, 2)
+  var game = after_replay(Call { driver: 2, start: 26, speed: 15 * mph, seconds: 120 }, 2)
   game.go_to(15, 120)
   expect game.state().speed == 0
 
@@ -239,9 +239,9 @@ test "what's said about stops at the end of a trail is true, wherever the trail 
 }
 
 test "a call that's late for being too slight isn't told to ask for less" {
-  slight = Advice { driver: 13, start: 60, speed: 40 * mph, seconds: 30 }
-  expect after_replay(Advice { ..slight, seconds: 25 }, 2).verdict() == :too_slow
-  expect after_replay(Advice { ..slight, seconds: 35 }, 2).verdict() == :dissolved
+  slight = Call { driver: 13, start: 60, speed: 40 * mph, seconds: 30 }
+  expect after_replay(Call { ..slight, seconds: 25 }, 2).verdict() == :too_slow
+  expect after_replay(Call { ..slight, seconds: 35 }, 2).verdict() == :dissolved
   expect coaching(after_replay(slight, 2))
     == "Everyone kept rolling, but missed the deadline. Press r to change your call."
 }
@@ -249,10 +249,10 @@ test "a call that's late for being too slight isn't told to ask for less" {
 test "after a late finish, the player is only told to ask for less or more if that can win" {
   set_time_limit(120s)
   (level_index, driver, start) = each((0, 2, 0), (1, 10, 0), (2, 13, 60), (2, 14, 64), (3, 9, 30))
-  var wins = List<Advice>(), misses = List<(Advice, Text)>()
+  var wins = List<Call>(), misses = List<(Call, Text)>()
   for speed in 10 * mph..=50 * mph by 5 * mph {
     for seconds in 5..=120 by 5 {
-      call = Advice { driver, start, speed, seconds }
+      call = Call { driver, start, speed, seconds }
       game = after_replay(call, level_index)
       if game.verdict() == :dissolved { wins.push(call) }
       if game.verdict() == :too_late { misses.push((call, coaching(game))) }

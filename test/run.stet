@@ -10,7 +10,7 @@ import extra/tui
 import /src/driving { mph }
 import /src/levels
 import /src/saved { SavedGame, SavedLevel }
-import /src/traffic { Advice }
+import /src/traffic { Call }
 
 const down = "\x1b[B"
 const right = "\x1b[C"
@@ -36,8 +36,8 @@ fn wait_for(terminal: net.Conn, edit screen: tui.Pane, text: Str) {
 
 // The heaviest calls take the longest to replay.
 fn long_logbook(level: levels.Level) -> SavedLevel {
-  heaviest = Advice { ..level.solution, speed: levels.slowest_call, seconds: levels.longest_call }
-  calls = List.filled_by(200, later => Advice { ..heaviest, start: level.radio_from + later })
+  heaviest = Call { ..level.solution, speed: levels.slowest_call, seconds: levels.longest_call }
+  calls = List.filled_by(200, later => Call { ..heaviest, start: level.radio_from + later })
   SavedLevel { has_seen_bump: false, has_found_cause: false, hints_taken: 0, calls }
 }
 
@@ -95,7 +95,7 @@ fn win_the_last_level() {
 
 fn delete_the_last_twenty_entries() {
   var game = SavedGame { level_index: 4, levels: levels.all.map(long_logbook) }
-  game.levels[4].calls[0] = Advice { driver: 10, start: 45, speed: 40 * mph, seconds: 50 }
+  game.levels[4].calls[0] = Call { driver: 10, start: 45, speed: 40 * mph, seconds: 50 }
   kept = play(game, (terminal, edit screen) => {
     terminal.add("\rl{page_down.repeat(20)}".bytes)
     wait_for(terminal, edit screen, "200 #11 Earl")

@@ -37,7 +37,7 @@ pub fn Game.delete_entry(edit self, at: Size) {
   }
 
   claim @cursor == old @cursor
-  claim if is_allowed and old @replay is some(replay) and replay.advice == before.entries[at].call {
+  claim if is_allowed and old @replay is some(replay) and replay.call == before.entries[at].call {
     @replay is none and @trail is none
   } else {
     @replay == old @replay and @trail == old @trail
@@ -46,6 +46,6 @@ pub fn Game.delete_entry(edit self, at: Size) {
   call = @logbook().entries[at].call
   if not @logbooks[@level_index].delete(at) { return @select_entry(at, is_refused: true) }
 
-  if @replay is some(replay) and replay.advice == call { @withdraw_call() }
+  if @replay is some(replay) and replay.call == call { @withdraw_call() }
   @select_entry(min(at, @logbook().entries.size - 1))
 }

@@ -7,7 +7,7 @@ pub data Draft { speed: Speed = 40 * mph, seconds: Size = 20 }
 // Begins a call at the cursor, or reopens the last one so that it can be changed.
 pub fn Game.open_radio(edit self) {
   @motion = :paused
-  call = @run().advice else {
+  call = @run().call else {
     @draft = Draft {}
     return
   }
@@ -31,14 +31,9 @@ pub fn Game.adjust_draft(edit self, speed_steps: Int = 0, seconds_steps: Int = 0
   draft.seconds = seconds.clamp(levels.shortest_call, levels.longest_call)
 }
 
-pub fn Game.drafted_advice(self) -> Advice? {
+pub fn Game.drafted_call(self) -> Call? {
   draft = try @draft
-  Advice {
-    driver: @cursor.driver,
-    start: @cursor.second,
-    speed: draft.speed,
-    seconds: draft.seconds,
-  }
+  Call { driver: @cursor.driver, start: @cursor.second, speed: draft.speed, seconds: draft.seconds }
 }
 
 pub fn Game.refusal(self) -> levels.Refusal? { @level().refusal(@cursor.driver, @cursor.second) }
@@ -48,7 +43,7 @@ pub fn Game.send_call(edit self) {
   // A call that the radio can make is replayed just as it was drafted. Any other changes nothing.
   spec cursor = old @cursor
   claim if old @draft is some(draft) {
-    call = Advice {
+    call = Call {
       driver: cursor.driver,
       start: cursor.second,
       speed: draft.speed,
@@ -56,19 +51,19 @@ pub fn Game.send_call(edit self) {
     }
 
     if levels.can_call(levels.all[@level_index], call) {
-      @motion == :replaying and @replay is some(replay) and replay.advice == call
+      @motion == :replaying and @replay is some(replay) and replay.call == call
     } else {
       identical(self, old self)
     }
   }
 
-  advice = @drafted_advice() else return
+  call = @drafted_call() else return
   if @refusal() is not none { return }
 
-  @start_replay(advice)
+  @start_replay(call)
 }
 
-fn Game.start_replay(edit self, call: Advice) {
+fn Game.start_replay(edit self, call: Call) {
   proved require levels.can_call(levels.all[@level_index], call)
 
   @replay = Frozen.of(Run.new(@original.road, call))
@@ -88,12 +83,12 @@ pub fn Game.finish_replay(edit self) {
 
   // Its call is in the logbook afterward.
   claim if old @motion == :replaying and old @replay is some(replay) {
-    any entry in @logbooks[@level_index].entries { entry.call == replay.advice }
+    any entry in @logbooks[@level_index].entries { entry.call == replay.call }
   }
 
   if @motion != :replaying { return }
   @motion = :paused
-  call = @run().advice else panic("a replay always has a call")
+  call = @run().call else panic("a replay always has a call")
   best_before = @logbook().best()
   @logbooks[@level_index].enter(call)
   @is_new_best = @logbook().best() != best_before

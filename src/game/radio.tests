@@ -11,7 +11,7 @@ test "the radio reaches every speed and length of call, and stops at the ends" {
   game.open_radio()
   game.adjust_draft(speed_steps: -100, seconds_steps: -100)
   for _ in 0..30 {
-    call = game.drafted_advice() else panic("the radio closed")
+    call = game.drafted_call() else panic("the radio closed")
     speeds.push(call.speed)
     lengths.push(call.seconds)
     game.adjust_draft(speed_steps: 1, seconds_steps: 1)
@@ -33,9 +33,9 @@ test "a trail that's traced while changing a call isn't left on the replay" {
   game.move_time(200)
   game.move_driver(30)
   game.follow_cause()
-  expect game.trail is not none and game.run().advice is none
+  expect game.trail is not none and game.run().call is none
   game.close_radio()
-  expect game.trail is none and game.run().advice is not none
+  expect game.trail is none and game.run().call is not none
 }
 
 test "canceling a first call keeps the trail" {

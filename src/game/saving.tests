@@ -6,11 +6,11 @@ fn played_game() -> Game {
   game.play(levels.all[0].solution)
   game.change_level(1)
   game.take_hint()
-  game.play(Advice { ..levels.all[1].solution, seconds: 5 })
+  game.play(Call { ..levels.all[1].solution, seconds: 5 })
   game
 }
 
-fn Game.play(edit self, call: Advice) {
+fn Game.play(edit self, call: Call) {
   @withdraw_call()
   @move_driver(call.driver - @cursor.driver)
   @move_time(call.start - @cursor.second)
@@ -18,7 +18,7 @@ fn Game.play(edit self, call: Advice) {
   @adjust_draft((call.speed - 40 * mph) / (5 * mph), (call.seconds - 20) / 5)
   @send_call()
   @finish_replay()
-  expect @run().advice == call
+  expect @run().call == call
 }
 
 test "a restored game has all that was earned, and opens on its briefing with no call" {
@@ -28,12 +28,12 @@ test "a restored game has all that was earned, and opens on its briefing with no
   expect restored.progress_by_level[0] == Progress { has_seen_bump: true, has_found_cause: true }
   expect restored.logbooks[0].is_won()
   expect restored.level_index == 1 and restored.dialog == :briefing
-  expect restored.run().advice is none
+  expect restored.run().call is none
 }
 
 test "a call at the very end of a level is restored" {
   var game = Game.new()
-  game.play(Advice { driver: 23, start: 250, speed: 10 * mph, seconds: 120 })
+  game.play(Call { driver: 23, start: 250, speed: 10 * mph, seconds: 120 })
   expect Game.restore(game.saved())?.logbooks == game.logbooks
 }
 
@@ -52,15 +52,15 @@ test "a call that the player couldn't have entered is refused" {
   kept.levels[3].calls.push(
     each(
       call,
-      Advice { ..call, driver: 30 },
-      Advice { ..call, start: 29 },
-      Advice { ..call, start: 291 },
-      Advice { ..call, speed: 55 * mph },
-      Advice { ..call, speed: 5 * mph },
-      Advice { ..call, speed: 49 * mph },
-      Advice { ..call, seconds: 0 },
-      Advice { ..call, seconds: 6 },
-      Advice { ..call, seconds: 125 },
+      Call { ..call, driver: 30 },
+      Call { ..call, start: 29 },
+      Call { ..call, start: 291 },
+      Call { ..call, speed: 55 * mph },
+      Call { ..call, speed: 5 * mph },
+      Call { ..call, speed: 49 * mph },
+      Call { ..call, seconds: 0 },
+      Call { ..call, seconds: 6 },
+      Call { ..call, seconds: 125 },
     )
   )
   expect Game.restore(kept) is none
