@@ -53,7 +53,8 @@ pub spec fn can_call(level: Level, call: Call) -> Bool {
     and can_ask_for(call.speed, call.seconds)
 }
 
-// Whether a player could have made this call, for one that comes from a file.
+// Whether a player can make this call. A logbook asks that of every call, whether it has just been
+// replayed or comes from a file.
 pub fn Level.allows(self, call: Call) -> Bool {
   claim result == (can_call(self, call) and call.start <= @road.seconds)
 

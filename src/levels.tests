@@ -21,7 +21,7 @@ test "each level's solution meets its target, and can be sent" {
 test "the call that a level's hints give earns one star" {
   level = all[each(0..all.size)]
   outcome = target.outcome_of(Run.new(level.road, level.solution), level.target)
-  expect score.Attempt { call: level.solution, outcome }.stars(level.star_costs) == 1
+  expect score.Entry { call: level.solution, outcome }.stars(level.star_costs) == 1
 }
 
 expect all.map(level => level.star_costs.two) == [450, 700, 450, 750, 1000]

@@ -2,25 +2,27 @@
 // can hand it a result.
 import parallel
 import ./levels
-import ./score { Attempt, Stars }
+import ./score { Entry, Stars }
 import ./target
 import ./traffic { Call, Run }
 
-pub type Logbook { pub readonly level_index: Size, pub readonly entries: List<Attempt> = [] }
+pub type Logbook { pub readonly level_index: Size, pub readonly entries: List<Entry> = [] }
   claim @level_index < levels.all.size
 
   // Each entry has what its call really gives on this level.
-  claim every entry in @entries { entry == attempt(@level_index, entry.call) }
+  claim every entry in @entries { entry == entry_for(@level_index, entry.call) }
 
   // Each call is one that the player can make.
-  claim every entry in @entries { can_make(@level_index, entry.call) }
+  claim every entry in @entries { can_enter(@level_index, entry.call) }
 
   // No call is entered twice.
   claim every at, entry in @entries {
     every earlier in 0..at { @entries[earlier].call != entry.call }
   }
 
-spec fn can_make(level_index: Int, call: Call) -> Bool {
+// Whether this call may be in the level's logbook. `can_call` only says that the radio can make it.
+// It also has to start by the level's last second, since the cursor goes no further.
+spec fn can_enter(level_index: Int, call: Call) -> Bool {
   levels.all.get(level_index) is some(level)
     and levels.can_call(level, call)
     and call.start <= level.road.seconds
@@ -28,7 +30,7 @@ spec fn can_make(level_index: Int, call: Call) -> Bool {
 
 pub spec fn can_hold(level_index: Int, calls: [Call]) -> Bool {
   every at, call in calls {
-    can_make(level_index, call) and every earlier in 0..at { calls[earlier] != call }
+    can_enter(level_index, call) and every earlier in 0..at { calls[earlier] != call }
   }
 }
 
@@ -70,13 +72,13 @@ pub spec fn can_spare(logbook: Logbook, at: Int) -> Bool {
   }
 }
 
-fn attempt(level_index: Size, call: Call) -> Attempt {
+fn entry_for(level_index: Size, call: Call) -> Entry {
   claim result.call == call
   claim (result.outcome.verdict == :dissolved)
     == target.is_met(Run.new(levels.all[level_index].road, call), levels.all[level_index].target)
 
   level = levels.all[level_index]
-  Attempt { call, outcome: target.outcome_of(Run.new(level.road, call), level.target) }
+  Entry { call, outcome: target.outcome_of(Run.new(level.road, call), level.target) }
 }
 
 pub fn Logbook.new(level_index: Size) -> Logbook {
@@ -99,7 +101,7 @@ pub fn Logbook.restore(level_index: Size, calls: [Call]) -> Logbook? {
   }
 
   // Replaying the calls is nearly all of the time that the game takes to start.
-  Logbook { level_index, entries: parallel.map(calls, call => attempt(level_index, call)) }
+  Logbook { level_index, entries: parallel.map(calls, call => entry_for(level_index, call)) }
 }
 
 pub fn Logbook.calls(self) -> List<Call> { @entries.map(entry => entry.call) }
@@ -109,13 +111,13 @@ pub fn Logbook.enter(edit self, call: Call) {
   require levels.all[@level_index].allows(call)
 
   claim @level_index == old @level_index
-  claim if any entry in old @entries { entry.call == call } {
+  claim if has_call(old self, call) {
     @entries == old @entries
   } else {
-    @entries == old @entries + [attempt(@level_index, call)]
+    @entries == old @entries + [entry_for(@level_index, call)]
   }
 
-  claim any entry in @entries { entry.call == call }
+  claim has_call(self, call)
   claim has_win(self)
     == (has_win(old self)
       or target.is_met(
@@ -123,7 +125,7 @@ pub fn Logbook.enter(edit self, call: Call) {
         levels.all[@level_index].target,
       ))
 
-  made = attempt(@level_index, call)
+  made = entry_for(@level_index, call)
   if not @entries.has(made) { @entries.push(made) }
 }
 

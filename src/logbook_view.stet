@@ -21,7 +21,7 @@ table Column | title: Str | width: Size | align: ui.Align {
   speed      | "Speed"    | 6           | :right
   length     | "For"      | 5           | :right
   cost       | "Cost"     | 4           | :right
-  worst      | "Result"   | 19          | :left
+  result     | "Result"   | 19          | :left
   summit     | "Summit"   | 6           | :right
   stars      | "Stars"    | 8           | :left
 }
@@ -81,8 +81,8 @@ fn cell(logbook: Logbook, at: Size, column: Column) -> Text {
     :speed => units.speed(call.speed)
     :length => "{call.seconds} s"
     :cost => "{score.cost(call)}"
-    :worst if outcome.stopped > 0 => "{outcome.stopped} stopped"
-    :worst => "slowest {units.speed(outcome.slowest)}"
+    :result if outcome.stopped > 0 => "{outcome.stopped} stopped"
+    :result => "slowest {units.speed(outcome.slowest)}"
     :summit => if outcome.finish is some(second) { units.clock(second) } else { "never" }
     :stars => {
       stars = words.star_row(entry.stars(levels.all[logbook.level_index].star_costs))

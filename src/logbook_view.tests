@@ -9,7 +9,7 @@ test "the widest cells fit their columns" {
     expect max(cell(logbook, 0, column).char_count(), column.title.size) <= column.width
   }
 
-  expect "slowest {units.speed(1)}".size <= Column.worst.width
+  expect "slowest {units.speed(1)}".size <= Column.result.width
 }
 
 test "an entry says so if someone never reaches the summit" {

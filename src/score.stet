@@ -9,8 +9,8 @@ pub type Stars = Int where 0 <= it <= most_stars
 // The most that a win may cost for two stars, and for three.
 pub data StarCosts { two: Size, three: Size } where three <= two
 
-// A call, and how its replay turned out.
-pub data Attempt { call: Call, outcome: Outcome }
+// One line of a logbook: a call, and how its replay turned out.
+pub data Entry { call: Call, outcome: Outcome }
 
 // What claims use in place of `cost`.
 spec fn cost_of(call: Call) -> Int { (55 - call.speed / mph) * call.seconds }
@@ -21,7 +21,7 @@ pub fn cost(call: Call) -> Int {
   (cruising_speed / mph - call.speed / mph) * call.seconds
 }
 
-pub fn Attempt.stars(self, costs: StarCosts) -> Stars {
+pub fn Entry.stars(self, costs: StarCosts) -> Stars {
   // A miss earns none, however cheap it is.
   claim (result >= 1) == (@outcome.verdict == :dissolved)
   claim (result >= 2) == (result >= 1 and cost_of(@call) <= costs.two)
@@ -31,8 +31,8 @@ pub fn Attempt.stars(self, costs: StarCosts) -> Stars {
   if cost(@call) <= costs.three { 3 } else if cost(@call) <= costs.two { 2 } else { 1 }
 }
 
-// The better of two attempts has the lower rank.
-pub fn Attempt.rank(self) -> (Int, Int, Int) {
+// The better of two entries has the lower rank.
+pub fn Entry.rank(self) -> (Int, Int, Int) {
   match @outcome.verdict {
     :dissolved => (0, cost(@call), 0)
     :too_late => if @outcome.finish is some(second) { (1, second, 0) } else { (2, 0, 0) }
@@ -41,7 +41,7 @@ pub fn Attempt.rank(self) -> (Int, Int, Int) {
 }
 
 // Whether `a` is a better call than `b`. Speeds count as they're shown, in whole miles an hour.
-pub spec fn beats(a: Attempt, b: Attempt) -> Bool {
+pub spec fn beats(a: Entry, b: Entry) -> Bool {
   (mine, theirs) = (a.outcome, b.outcome)
   if mine.verdict != theirs.verdict {
     return mine.verdict == :dissolved or theirs.verdict == :too_slow

@@ -11,24 +11,24 @@ test "a star is earned at exactly its cost, and only by a win" {
   costs = StarCosts { two: 450, three: 250 }
   (seconds, stars) = each((50, 3), (55, 2), (90, 2), (95, 1))
   call = call_of(50, seconds)
-  expect Attempt { call, outcome: win }.stars(costs) == stars
+  expect Entry { call, outcome: win }.stars(costs) == stars
 
   miss = Outcome { ..win, verdict: each(:too_late, :too_slow) }
-  expect Attempt { call, outcome: miss }.stars(costs) == 0
+  expect Entry { call, outcome: miss }.stars(costs) == 0
 }
 
-fn late(finish: Size?) -> Attempt {
-  Attempt { call: call_of(50, 5), outcome: Outcome { ..win, verdict: :too_late, finish } }
+fn late(finish: Size?) -> Entry {
+  Entry { call: call_of(50, 5), outcome: Outcome { ..win, verdict: :too_late, finish } }
 }
 
-fn slow(stopped: Size, slowest: driving.Speed) -> Attempt {
-  Attempt { call: call_of(50, 5), outcome: Outcome { ..win, verdict: :too_slow, stopped, slowest } }
+fn slow(stopped: Size, slowest: driving.Speed) -> Entry {
+  Entry { call: call_of(50, 5), outcome: Outcome { ..win, verdict: :too_slow, stopped, slowest } }
 }
 
 test "wins go by cost, then late calls by summit time, and the rest by stops and speed" {
   ranks = [
-    Attempt { call: call_of(50, 50), outcome: Outcome { ..win, finish: 200 } },
-    Attempt { call: call_of(10, 120), outcome: win },
+    Entry { call: call_of(50, 50), outcome: Outcome { ..win, finish: 200 } },
+    Entry { call: call_of(10, 120), outcome: win },
     late(211),
     late(212),
     late(none),
@@ -37,12 +37,12 @@ test "wins go by cost, then late calls by summit time, and the rest by stops and
     slow(0, 1),
     slow(1, 0),
     slow(2, 0),
-  ].map(attempt => attempt.rank())
+  ].map(entry => entry.rank())
   for at in 1..ranks.size { expect ranks[at - 1] < ranks[at] }
 }
 
 test "speeds that are shown alike tie, and a miss's cost doesn't count" {
   expect slow(0, 4 * mph + 9).rank() == slow(0, 4 * mph).rank()
   miss = each(late(211), late(none), slow(3, 0))
-  expect Attempt { ..miss, call: call_of(10, 120) }.rank() == miss.rank()
+  expect Entry { ..miss, call: call_of(10, 120) }.rank() == miss.rank()
 }

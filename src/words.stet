@@ -2,7 +2,7 @@
 import ./causes
 import ./driving { Cause }
 import ./game { Game, hint_count }
-import ./score { Attempt, Stars }
+import ./score { Entry, Stars }
 import ./target { Outcome, Target }
 import ./traffic { Call }
 import ./trails { Ending }

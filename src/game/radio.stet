@@ -83,7 +83,7 @@ pub fn Game.finish_replay(edit self) {
 
   // Its call is in the logbook afterward.
   claim if old @motion == :replaying and old @replay is some(replay) {
-    any entry in @logbooks[@level_index].entries { entry.call == replay.call }
+    replay.call is some(call) and logbook.has_call(@logbooks[@level_index], call)
   }
 
   if @motion != :replaying { return }
