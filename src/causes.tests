@@ -1,16 +1,12 @@
 import ./driving { Ahead, Cause, Kind, Scene, Speed, mile, mph }
 import ./levels
+import ./testing/roads { convoy }
 import ./traffic { Call, Road, Vehicle }
 
-// An empty truck, the egg truck, and twenty loaded trucks.
-fn convoy() -> Road {
-  kinds = [Kind.empty, Kind.eggs] + List.filled(20, Kind.loaded)
-  vehicles = kinds.map(kind => Vehicle { kind, spare_gap: 400 })
-  Road { vehicles, start: 0, bump: mile / 2, seconds: 240 }
-}
+const egg_road = convoy([Kind.empty, Kind.eggs] + List.filled(20, Kind.loaded))
 
 test "a standstill leads back through every driver to the egg truck at the bump" {
-  run = Run.new(convoy(), none)
+  run = Run.new(egg_road, none)
   second = run.tracks[21].find_where(state => state.speed == 0) else panic("it never stopped")
   chain = chain_from(run, Spot { driver: 21, second: second + 3 })
   expect chain[0] == Spot { driver: 21, second }
@@ -22,19 +18,19 @@ test "a standstill leads back through every driver to the egg truck at the bump"
 }
 
 test "a driver who hasn't braked has no chain" {
-  run = Run.new(convoy(), none)
+  run = Run.new(egg_road, none)
   expect chain_from(run, Spot { driver: 0, second: 240 }).is_empty()
   expect chain_from(run, Spot { driver: each(1, 21), second: each(0, 10) }).is_empty()
 }
 
 test "braking behind a called driver leads back to the call" {
-  run = Run.new(convoy(), Call { driver: 3, start: 0, speed: 40 * mph, seconds: 60 })
+  run = Run.new(egg_road, Call { driver: 3, start: 0, speed: 40 * mph, seconds: 60 })
   origin = chain_from(run, Spot { driver: 8, second: 40 }).last() else panic("it didn't brake")
   expect origin.driver == 3 and state_at(run, origin).cause == :call
 }
 
 test "a driver who has braked twice is traced from the later time" {
-  run = Run.new(convoy(), Call { driver: 1, start: 150, speed: 40 * mph, seconds: 5 })
+  run = Run.new(egg_road, Call { driver: 1, start: 150, speed: 40 * mph, seconds: 5 })
   expect chain_from(run, Spot { driver: 1, second: 240 }) == [Spot { driver: 1, second: 155 }]
   expect chain_from(run, Spot { driver: 1, second: 151 }) == [Spot { driver: 1, second: 151 }]
 
@@ -124,7 +120,7 @@ fn stops(run: Run) -> List<Spot> {
 
 test "a call is the origin from when it has taken off half of the speed that's been lost" {
   // The bump takes this truck from 55 to 30 mph, and the call then takes off 0.7 mph a second.
-  road = Road { ..convoy(), vehicles: [Vehicle { kind: :eggs }] }
+  road = Road { ..egg_road, vehicles: [Vehicle { kind: :eggs }] }
   start = Run.new(road, none).tracks[0].find_where(state => state.speed == 30 * mph)
     else panic("it didn't slow for the bump")
   run = Run.new(road, Call { driver: 0, start, speed: 5 * mph, seconds: 60 })

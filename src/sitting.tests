@@ -4,15 +4,10 @@ import extra/tui
 import server/scenarios {
   HostProcess, becomes_true, main_host, read_file, start_command, write_file,
 }
-import ./levels { Level }
+import ./levels
 import ./main
+import ./testing/keys { down, home, keys_to_draft, page_up, right, up }
 import ./traffic { Call }
-
-const up = "\x1b[A"
-const down = "\x1b[B"
-const right = "\x1b[C"
-const home = "\x1b[H"
-const page_up = "\x1b[5~"
 
 // From the first level's opening, these keys draft a call to #4 at 0:00, which misses as it is.
 const draft = "r{home}{page_up}{page_up}"
@@ -67,18 +62,6 @@ test "a killed game loses nothing but the call whose replay hadn't finished" wit
     expect screen(second).contains("[x] cause found [x] jam dissolved")
     expect screen(second).contains("┄bump")
   })
-}
-
-// The keys that open the radio and draft this call, wherever the cursor is and whatever the last
-// call was. Each setting is turned all the way down, and then up to where it belongs.
-fn keys_to_draft(call: Call, level: Level) -> Text {
-  vehicles = level.road.vehicles
-  radios_ahead = vehicles[..call.driver].count(vehicle => vehicle.has_radio)
-  driver = down + page_up.repeat(vehicles.size.ceil_div(10)) + down.repeat(radios_ahead)
-  start = home + right.repeat(call.start)
-  speed = "-".repeat(10) + "+".repeat((call.speed - levels.slowest_call) / levels.speed_step)
-  length = "<".repeat(25) + ">".repeat((call.seconds - levels.shortest_call) / levels.seconds_step)
-  "r{driver}{start}{speed}{length}"
 }
 
 test "winning every level earns a big ten-four, which is still there next time" with scenarios {
@@ -210,29 +193,6 @@ test "a game that saves while another is starting keeps the file" with scenarios
   })
 }
 
-test "whatever fails, a star that was shown while saving is still there next time" with scenarios {
-  set_time_limit(120s)
-  on_new_machine(() => {
-    first = start_game()
-    press(first, "\r{miss}", "A new best!")
-    quit(first)
-
-    var was_shown = false
-    simulate(() => {
-      games = List.filled_by(2, _ => start_command("--save game", has_terminal: true))
-      games[0].type_text("\r{win}")
-      games[1].type_text("\rh")
-      scenarios.wait(2s)
-      was_shown = screen(games[0]).contains("★☆☆") and is_saving(games[0])
-      for game in games { game.signal(:kill) }
-    })
-
-    game = decode(read_file("game") else panic("it's gone")) else panic("it's damaged")
-    expect game.logbook().entries[0].call.seconds == 20
-    if was_shown { expect game.logbook().stars() == 1 }
-  })
-}
-
 fn saved_calls(level_index: Size) -> List<Call> {
   kept = saved.decode(read_file("game") else panic("it's gone")) else panic("it's damaged")
   kept.levels[level_index].calls
@@ -301,25 +261,47 @@ test "a second game that still has a deleted entry doesn't bring it back" with s
   })
 }
 
+// Saves a game that has been played with `first_keys` until it shows `first_text`. Then, while
+// anything may fail, two games open it together and are killed. One takes a hint, and the other
+// gets `keys`. Returns whether that one showed `text` while it was saving.
+fn play_through_faults(first_keys: Str, first_text: Str, keys: Str, text: Str) -> Bool {
+  first = start_game()
+  press(first, first_keys, first_text)
+  quit(first)
+
+  var was_shown = false
+  simulate(() => {
+    games = List.filled_by(2, _ => start_command("--save game", has_terminal: true))
+    games[0].type_text(keys)
+    games[1].type_text("\rh")
+    scenarios.wait(2s)
+    was_shown = screen(games[0]).contains(text) and is_saving(games[0])
+    for game in games { game.signal(:kill) }
+  })
+
+  was_shown
+}
+
+test "whatever fails, a star that was shown while saving is still there next time" with scenarios {
+  set_time_limit(120s)
+  on_new_machine(() => {
+    was_shown = play_through_faults("\r{miss}", "A new best!", keys: "\r{win}", text: "★☆☆")
+    game = decode(read_file("game") else panic("it's gone")) else panic("it's damaged")
+    expect game.logbook().entries[0].call.seconds == 20
+    if was_shown { expect game.logbook().stars() == 1 }
+  })
+}
+
 test "whatever fails, a deletion that was shown while saving stays, and takes nothing else"
     with scenarios {
   set_time_limit(120s)
   on_new_machine(() => {
-    first = start_game()
-    press(first, "\r{miss}r>>>\r\r", "★☆☆")
-    quit(first)
-
-    var was_shown = false
-    simulate(() => {
-      games = List.filled_by(2, _ => start_command("--save game", has_terminal: true))
-      games[0].type_text("\rl{up}d")
-      games[1].type_text("\rh")
-      scenarios.wait(2s)
-      was_shown =
-        screen(games[0]).contains("1 #4 Dolly    0:00 40 mph  35 s") and is_saving(games[0])
-      for game in games { game.signal(:kill) }
-    })
-
+    was_shown = play_through_faults(
+      "\r{miss}r>>>\r\r",
+      "★☆☆",
+      keys: "\rl{up}d",
+      text: "1 #4 Dolly    0:00 40 mph  35 s",
+    )
     lengths = saved_calls(0).map(call => call.seconds)
     expect lengths == [35] or (lengths == [20, 35] and not was_shown)
   })

@@ -1,9 +1,5 @@
 import ./driving { mile, mph }
-
-fn convoy(kinds: [Kind]) -> Road {
-  vehicles = kinds.map(kind => Vehicle { kind, spare_gap: 400 })
-  Road { vehicles, start: 0, bump: mile / 2, seconds: 240 }
-}
+import ./testing/roads { convoy }
 
 fn trucks_behind(first: Kind) -> Road { convoy([first] + List.filled(20, Kind.loaded)) }
 

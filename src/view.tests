@@ -1,17 +1,10 @@
 // A Session runs the view with no terminal.
 import ./driving { mph }
 import ./score
+import ./testing/keys {
+  down, end, escape, home, keys_to_draft, left, page_down, page_up, right, up,
+}
 import ./traffic { Call }
-
-const up = "\x1b[A"
-const down = "\x1b[B"
-const right = "\x1b[C"
-const left = "\x1b[D"
-const home = "\x1b[H"
-const end = "\x1b[F"
-const page_up = "\x1b[5~"
-const page_down = "\x1b[6~"
-const escape = "\x1b"
 
 type Player { game: Game, session: ui.Session }
 
@@ -43,11 +36,7 @@ fn Player.wait(edit self, frames: Int) {
 
 // Makes this call with the keys alone, whatever the last one was.
 fn Player.call(edit self, call: Call) {
-  @press("r{home}{right.repeat(call.start)}")
-  while @game.cursor.driver > call.driver { @press(up) }
-  while @game.cursor.driver < call.driver { @press(down) }
-  @press("-".repeat(10) + "+".repeat((call.speed - levels.slowest_call) / levels.speed_step))
-  @press("<".repeat(25) + ">".repeat((call.seconds - levels.shortest_call) / levels.seconds_step))
+  @press(keys_to_draft(call, @game.level()))
   expect @game.drafted_call() == call
   @press("\r")
 }

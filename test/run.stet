@@ -10,12 +10,8 @@ import extra/tui
 import /src/driving { mph }
 import /src/levels
 import /src/saved { SavedGame, SavedLevel }
+import /src/testing/keys { down, home, page_down, right }
 import /src/traffic { Call }
-
-const down = "\x1b[B"
-const right = "\x1b[C"
-const home = "\x1b[H"
-const page_down = "\x1b[6~"
 
 // Plays the program's output on `screen`, which is a terminal emulator, until `is_shown` is true.
 fn wait_until(
