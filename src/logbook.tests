@@ -1,4 +1,5 @@
 import ./driving { mph }
+import ./testing/moves { call_to }
 
 test "the best call goes from fewer stops to a late finish to a win" {
   var logbook = Logbook.new(2)
@@ -10,7 +11,7 @@ test "the best call goes from fewer stops to a late finish to a win" {
     (30, 0, 3, 0),
     (35, 0, 4, 1),
   ] {
-    logbook.enter(Call { driver: 13, start: 60, speed: 40 * mph, seconds })
+    logbook.enter(call_to(14, "1:00", 40, seconds))
     expect logbook.entries.last()?.outcome.stopped == stopped
     expect logbook.best() == best and logbook.stars() == stars
   }
@@ -18,7 +19,7 @@ test "the best call goes from fewer stops to a late finish to a win" {
 
 test "a tie goes to the earlier entry, and a repeat adds nothing" {
   var logbook = Logbook.new(0)
-  first = Call { driver: 2, start: 0, speed: 40 * mph, seconds: 30 }
+  first = call_to(3, "0:00", 40, 30)
   second = Call { ..first, speed: 45 * mph, seconds: 45 }
   for call in [first, second, first, second] { logbook.enter(call) }
   expect logbook.entries.map(entry => entry.call) == [first, second]
@@ -28,9 +29,7 @@ test "a tie goes to the earlier entry, and a repeat adds nothing" {
 // A logbook of calls to #14 at 1:00 on the third level, for 40 mph and each of these lengths.
 fn with_lengths(lengths: [Int]) -> Logbook {
   var logbook = Logbook.new(2)
-  for seconds in lengths {
-    logbook.enter(Call { driver: 13, start: 60, speed: 40 * mph, seconds })
-  }
+  for seconds in lengths { logbook.enter(call_to(14, "1:00", 40, seconds)) }
 
   logbook
 }

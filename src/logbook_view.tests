@@ -1,9 +1,8 @@
-import ./driving { mph }
-import ./traffic { Call }
+import ./testing/moves { call_to }
 
 test "the widest cells fit their columns" {
   var logbook = Logbook.new(4)
-  logbook.enter(Call { driver: 127, start: 860, speed: 10 * mph, seconds: 120 })
+  logbook.enter(call_to(128, "14:20", 10, 120))
   expect cell(logbook, 0, :driver) == "#128 Dolly"
   for column in Column.all {
     expect max(cell(logbook, 0, column).char_count(), column.title.size) <= column.width
@@ -14,6 +13,6 @@ test "the widest cells fit their columns" {
 
 test "an entry says so if someone never reaches the summit" {
   var logbook = Logbook.new(0)
-  logbook.enter(Call { driver: 23, start: 180, speed: 10 * mph, seconds: 120 })
+  logbook.enter(call_to(24, "3:00", 10, 120))
   expect cell(logbook, 0, :summit) == "never"
 }

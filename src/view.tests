@@ -1,9 +1,9 @@
 // A Session runs the view with no terminal.
-import ./driving { mph }
 import ./score
 import ./testing/keys {
   down, end, escape, home, keys_to_draft, left, page_down, page_up, right, up,
 }
+import ./testing/moves { call_to, finish_tracing, go_to, spot }
 import ./traffic { Call }
 
 type Player { game: Game, session: ui.Session }
@@ -186,7 +186,7 @@ test "a call that fails shows where, and can be changed or withdrawn" {
 
 test "making everyone crawl doesn't win" {
   var player = Player.new()
-  player.call(Call { driver: 2, start: 0, speed: 100, seconds: 120 })
+  player.call(call_to(3, "0:00", 10, 120))
   player.press("\r")
   expect not player.game.has_won()
 }
@@ -276,9 +276,9 @@ test "no keys break the game's rules, or win it without a call that meets the ta
 
 test "the whole story of each level fits on a narrow screen" {
   var player = Player.new(each(0..levels.all.size))
-  player.game.follow_to_origin()
-  while player.game.motion == :tracing {
-    player.game.tick()
+  links = player.trace_from(player.game.cursor)
+  for link in links {
+    go_to(edit player.game, link)
     expect words.story(player.game).char_count() < 80
   }
 
@@ -311,9 +311,9 @@ test "the radio shows the cost of the draft" {
   expect player.screen().contains("at 14:20 ease off to 10 mph for 120 seconds.\" Cost 5400.")
 }
 
-// Calls the driver with this number on the screen, and skips to the result.
-fn Player.try_call(edit self, number: Size, start: Size, speed: Int, seconds: Size) {
-  @call(Call { driver: number - 1, start, speed: speed * mph, seconds })
+// Makes this call, and skips to its result.
+fn Player.try_call(edit self, call: Call) {
+  @call(call)
   @press("\r")
 }
 
@@ -323,27 +323,27 @@ fn Player.score_line(edit self) -> Text { @screen().lines()[3].trim() }
 
 test "each replay gives its cost and stars, and the heading has those of the best" {
   var player = Player.new()
-  player.try_call(4, 51, 25, 5)
+  player.try_call(call_to(4, "0:51", 25, 5))
   expect player.score_line() == "Cost 150, no stars. A new best! The next star takes a win."
   expect player.heading().contains("☆☆☆")
-  player.try_call(4, 10, 40, 45)
+  player.try_call(call_to(4, "0:10", 40, 45))
   expect player.score_line() == "Cost 675, one star. A new best! The next star takes 450 or less."
-  player.try_call(3, 0, 40, 30)
+  player.try_call(call_to(3, "0:00", 40, 30))
   expect player.score_line() == "Cost 450, two stars. A new best! The next star takes 250 or less."
-  player.try_call(3, 0, 45, 45)
+  player.try_call(call_to(3, "0:00", 45, 45))
   expect player.score_line().starts_with("Cost 450, two stars. Entry 3 stays best.")
 
-  player.try_call(4, 10, 40, 45)
+  player.try_call(call_to(4, "0:10", 40, 45))
   player.press("r>{escape}")
   expect player.score_line()
     == "Cost 675, one star. Entry 3 stays best. The next star takes 250 or less."
   expect player.game.logbook().entries.size == 4 and player.heading().contains("★★☆")
 
-  player.try_call(3, 0, 50, 55)
+  player.try_call(call_to(3, "0:00", 50, 55))
   expect player.score_line().starts_with("Cost 275, two stars. A new best!")
-  player.try_call(3, 0, 50, 50)
+  player.try_call(call_to(3, "0:00", 50, 50))
   expect player.score_line() == "Cost 250, three stars. A new best!"
-  player.try_call(3, 0, 50, 50)
+  player.try_call(call_to(3, "0:00", 50, 50))
   expect player.score_line() == "Cost 250, three stars. Entry 6 stays best."
 
   player.press("n")
@@ -363,15 +363,15 @@ test "a call is only entered once its replay finishes" {
 
 test "every level has a three-star call that can be made from the keyboard" {
   level_index = each(0..levels.all.size)
-  (number, start, speed, seconds, cost) = [
-    (3, 0, 50, 50, 250),
-    (11, 35, 45, 50, 500),
-    (12, 40, 50, 50, 250),
-    (8, 35, 35, 25, 500),
-    (11, 45, 40, 50, 750),
+  (call, cost) = [
+    (call_to(3, "0:00", 50, 50), 250),
+    (call_to(11, "0:35", 45, 50), 500),
+    (call_to(12, "0:40", 50, 50), 250),
+    (call_to(8, "0:35", 35, 25), 500),
+    (call_to(11, "0:45", 40, 50), 750),
   ][level_index]
   var player = Player.new(level_index)
-  player.try_call(number, start, speed, seconds)
+  player.try_call(call)
   expect player.score_line() == "Cost {cost}, three stars. A new best!"
   expect player.heading().contains("★★★")
 }
@@ -399,9 +399,9 @@ test "an empty logbook says so, and gives the result with no call and the costs 
 
 test "the logbook opens on the best call, and Esc changes nothing" {
   var player = Player.new()
-  player.try_call(4, 51, 25, 5)
-  player.try_call(3, 0, 40, 30)
-  player.try_call(4, 10, 40, 45)
+  player.try_call(call_to(4, "0:51", 25, 5))
+  player.try_call(call_to(3, "0:00", 40, 30))
+  player.try_call(call_to(4, "0:10", 40, 45))
   player.press("t")
   before = copy player.game
 
@@ -418,8 +418,8 @@ test "the logbook opens on the best call, and Esc changes nothing" {
 
 test "Enter puts an entry on the chart, to be traced or changed" {
   var player = Player.new()
-  player.try_call(4, 51, 25, 5)
-  player.try_call(3, 0, 50, 50)
+  player.try_call(call_to(4, "0:51", 25, 5))
+  player.try_call(call_to(3, "0:00", 50, 50))
   player.press(each("", "t", "x", " ", "np\r") + "l{up}\r")
   expect player.screen().contains("Replay: 11 brought to a stop")
   expect player.score_line() == "Cost 150, no stars. Entry 2 stays best."
@@ -444,7 +444,7 @@ test "l does nothing while drafting, replaying or in another dialog" {
 
 test "a long logbook scrolls, with nothing cut off" {
   var player = Player.new()
-  player.try_call(3, 0, 50, 50)
+  player.try_call(call_to(3, "0:00", 50, 50))
   player.press("r{right}\r\r".repeat(39) + "l")
   expect player.selection().starts_with("1 #3 Otis 0:00")
   player.press(page_down)
@@ -474,11 +474,11 @@ fn Player.select(edit self, number: Size) {
 // The third of these calls is the best, and the fifth is on the chart.
 fn Player.with_five_calls() -> Player {
   var player = Player.new()
-  player.try_call(4, 51, 25, 5)
-  player.try_call(4, 10, 40, 45)
-  player.try_call(3, 0, 50, 50)
-  player.try_call(3, 0, 40, 30)
-  player.try_call(3, 0, 50, 55)
+  player.try_call(call_to(4, "0:51", 25, 5))
+  player.try_call(call_to(4, "0:10", 40, 45))
+  player.try_call(call_to(3, "0:00", 50, 50))
+  player.try_call(call_to(3, "0:00", 40, 30))
+  player.try_call(call_to(3, "0:00", 50, 55))
   player
 }
 
@@ -517,7 +517,7 @@ test "d deletes the selected entry and renumbers the rest, and a deleted call ca
   player.press(escape)
   expect player.screen().contains("No call: 11 brought to a stop, all over the summit by 3:47")
 
-  player.try_call(4, 51, 25, 5)
+  player.try_call(call_to(4, "0:51", 25, 5))
   player.select(4)
   expect player.selection() == "4 #4 Dolly 0:51 25 mph 5 s 150 11 stopped 3:47 ☆☆☆"
 }
@@ -547,8 +547,8 @@ test "after a deletion, Enter puts the newly selected entry on the chart" {
 
 test "a new best is still one after another entry is deleted" {
   var player = Player.new()
-  player.try_call(4, 51, 25, 5)
-  player.try_call(3, 0, 50, 50)
+  player.try_call(call_to(4, "0:51", 25, 5))
+  player.try_call(call_to(3, "0:00", 50, 50))
   player.press("l{up}d")
   player.press(escape)
   expect player.costs() == [250] and player.score_line() == "Cost 250, three stars. A new best!"
@@ -577,30 +577,20 @@ test "holding d down leaves the best call, with its stars and its mark" {
 
 test "when the best call is deleted, the one that tied with it is best" {
   var player = Player.new()
-  player.try_call(3, 0, 40, 30)
-  player.try_call(4, 10, 40, 45)
-  player.try_call(3, 0, 45, 45)
+  player.try_call(call_to(3, "0:00", 40, 30))
+  player.try_call(call_to(4, "0:10", 40, 45))
+  player.try_call(call_to(3, "0:00", 45, 45))
   player.press("ld")
   player.press(escape)
   expect player.costs() == [675, 450] and player.heading().contains("★★☆")
   expect player.score_line().starts_with("Cost 450, two stars. Entry 2 stays best.")
 }
 
-// The driver with this number on the screen, at this time.
-fn spot(number: Size, minutes: Size, seconds: Size) -> Spot {
-  Spot { driver: number - 1, second: minutes * 60 + seconds }
-}
-
-fn Player.go_to(edit self, to: Spot) {
-  @game.move_driver(to.driver - @game.cursor.driver)
-  @game.move_time(to.second - @game.cursor.second)
-}
-
 // Presses T at this spot, and returns the links that it followed.
 fn Player.trace_from(edit self, start: Spot) -> List<Spot> {
-  @go_to(start)
+  go_to(edit @game, start)
   @press("T")
-  while @game.motion == :tracing { @game.tick() }
+  finish_tracing(edit @game)
   (@game.trail else panic("there's no trail")).followed()
 }
 
@@ -620,15 +610,15 @@ const in_spite = "This wave began at the bump, in spite of your call. Press r to
 
 test "a bump that did almost nothing is one more link, and isn't revealed" {
   var player = Player.new(3)
-  player.try_call(5, 30, 20, 45)
-  expect player.game.cursor == spot(30, 2, 8) and player.game.state().speed == 0
+  player.try_call(call_to(5, "0:30", 20, 45))
+  expect player.game.cursor == spot(30, "2:08") and player.game.state().speed == 0
 
   player.press("t".repeat(23))
-  expect player.game.cursor == spot(7, 1, 16)
+  expect player.game.cursor == spot(7, "1:16")
   expect player.sees("Slowed a little, to nurse the load over a speed bump.")
   expect player.sees("Link 24. Press t to see why they were slow already, or T to follow it all.")
 
-  for link in [spot(7, 1, 15), spot(6, 1, 14), spot(5, 1, 13)] {
+  for link in [spot(7, "1:15"), spot(6, "1:14"), spot(5, "1:13")] {
     player.press("t")
     expect player.game.cursor == link
   }
@@ -638,67 +628,67 @@ test "a bump that did almost nothing is one more link, and isn't revealed" {
 
 test "a trail passes a bump that only finished what the call began" {
   var player = Player.new(2)
-  player.try_call(11, 52, 30, 120)
-  links = player.trace_from(spot(31, 2, 13))
-  expect links.last_items(2) == [spot(11, 1, 28), spot(11, 1, 27)]
+  player.try_call(call_to(11, "0:52", 30, 120))
+  links = player.trace_from(spot(31, "2:13"))
+  expect links.last_items(2) == [spot(11, "1:28"), spot(11, "1:27")]
   expect player.sees(own_call) and not player.sees_bump() and not player.has_found_cause()
 }
 
 test "a trail passes one truck at the bump, to end at another that began the wave" {
   var player = Player.new(3)
-  player.try_call(7, 42, 40, 120)
-  links = player.trace_from(spot(17, 1, 41))
-  expect links.has(spot(7, 1, 12)) and links.last() == spot(2, 0, 51)
+  player.try_call(call_to(7, "0:42", 40, 120))
+  links = player.trace_from(spot(17, "1:41"))
+  expect links.has(spot(7, "1:12")) and links.last() == spot(2, "0:51")
   expect player.sees(changed) and player.sees_bump() and not player.has_found_cause()
 }
 
 test "a trail passes a bump that took off 2.5 of 30 mph" {
   var player = Player.new(3)
-  player.try_call(6, 33, 25, 95)
-  links = player.trace_from(spot(30, 2, 8))
-  expect links.has(spot(7, 1, 16)) and links.last() == spot(6, 1, 13)
+  player.try_call(call_to(6, "0:33", 25, 95))
+  links = player.trace_from(spot(30, "2:08"))
+  expect links.has(spot(7, "1:16")) and links.last() == spot(6, "1:13")
   expect player.sees(own_call) and not player.sees_bump() and not player.has_found_cause()
 }
 
 test "a trail ends at a bump that took off 3.9 of 25 mph" {
   var player = Player.new()
-  player.try_call(1, 15, 25, 70)
-  expect player.trace_from(spot(14, 1, 24)).last() == spot(2, 0, 49)
+  player.try_call(call_to(1, "0:15", 25, 70))
+  expect player.trace_from(spot(14, "1:24")).last() == spot(2, "0:49")
   expect player.sees(changed) and player.sees_bump() and not player.has_found_cause()
 }
 
 test "of two jams in one replay, only the one that the call left alone finds the cause" {
   var player = Player.new()
-  player.try_call(12, 90, 15, 95)
-  expect player.trace_from(spot(22, 3, 3)).last() == spot(2, 0, 45)
+  player.try_call(call_to(12, "1:30", 15, 95))
+  expect player.trace_from(spot(22, "3:03")).last() == spot(2, "0:45")
   expect player.sees(changed) and player.sees_bump() and not player.has_found_cause()
 
-  expect player.trace_from(spot(14, 1, 26)).last() == spot(2, 0, 45)
+  expect player.trace_from(spot(14, "1:26")).last() == spot(2, "0:45")
   expect player.sees(in_spite) and player.has_found_cause()
 }
 
 test "a second jam, behind a driver whom the call holds back, isn't in spite of the call" {
   set_time_limit(120s)
-  (level_index, (number, start, speed, seconds), stop, origin) = each(
-    (2, (20, 118, 10, 55), spot(27, 3, 10), spot(11, 1, 21)),
-    (3, (11, 72, 20, 95), spot(28, 3, 58), spot(2, 0, 51)),
-    (3, (13, 102, 20, 80), spot(27, 3, 49), spot(2, 0, 51)),
-    (4, (40, 210, 25, 120), spot(73, 6, 32), spot(7, 1, 14)),
+  (level_index, call, stop, origin) = each(
+    (2, call_to(20, "1:58", 10, 55), spot(27, "3:10"), spot(11, "1:21")),
+    (3, call_to(11, "1:12", 20, 95), spot(28, "3:58"), spot(2, "0:51")),
+    (3, call_to(13, "1:42", 20, 80), spot(27, "3:49"), spot(2, "0:51")),
+    (4, call_to(40, "3:30", 25, 120), spot(73, "6:32"), spot(7, "1:14")),
   )
   var player = Player.new(level_index)
-  player.try_call(number, start, speed, seconds)
+  player.try_call(call)
   expect player.trace_from(stop).last() == origin
   expect player.sees(changed) and player.sees_bump() and not player.has_found_cause()
 }
 
 test "a wave can come in spite of a call, be added to by it, or begin with it" {
-  (level_index, (number, start, speed, seconds), line) = each(
-    (0, (4, 60, 40, 45), in_spite),
-    (0, (4, 51, 25, 5), added_to),
-    (1, (11, 58, 20, 120), own_call),
+  (level_index, call, line) = each(
+    (0, call_to(4, "1:00", 40, 45), in_spite),
+    (0, call_to(4, "0:51", 25, 5), added_to),
+    (1, call_to(11, "0:58", 20, 120), own_call),
   )
   var player = Player.new(level_index)
-  player.try_call(number, start, speed, seconds)
+  player.try_call(call)
   _ = player.trace_from(player.game.cursor)
   expect player.sees(line)
   expect player.sees_bump() == (line != own_call) and player.has_found_cause() == (line == in_spite)
@@ -735,7 +725,7 @@ test "commands do nothing during a replay, and Space skips to its result" {
 
   player.press(" ")
   expect player.sees("Replay: 11 brought to a stop, all over the summit by 3:47")
-  expect player.game.cursor == spot(14, 1, 26)
+  expect player.game.cursor == spot(14, "1:26")
 }
 
 test "off the end of the trail that found the cause, the player is told to use the radio" {
@@ -749,7 +739,7 @@ test "off the end of the trail that found the cause, the player is told to use t
 
 test "a result says so if someone never reaches the summit" {
   var player = Player.new()
-  player.try_call(24, 180, 10, 120)
+  player.try_call(call_to(24, "3:00", 10, 120))
   expect player.sees("Replay: 11 brought to a stop, still on the climb at 4:10")
   expect player.score_line() == "Cost 5400, no stars. A new best! The next star takes a win."
 }

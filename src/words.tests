@@ -1,35 +1,15 @@
+import ./causes { Spot }
 import ./driving { mph }
 import ./levels
+import ./testing/moves { after_replay, call_to, go_to, spot, trace_all }
 import ./traffic { Run }
 
-// A level, just after the replay of this call.
-fn after_replay(call: Call, level_index: Size = 0) -> Game {
-  var game = Game.new(level_index)
-  game.go_to(call.driver, call.start)
-  game.open_radio()
-  game.adjust_draft((call.speed - 40 * mph) / (5 * mph), (call.seconds - 20) / 5)
-  game.send_call()
-  game.finish_replay()
-  expect game.run().call == call
-  game
-}
-
-fn Game.go_to(edit self, driver: Int, second: Int) {
-  @move_driver(driver - @cursor.driver)
-  @move_time(second - @cursor.second)
-}
-
-fn Game.trace_all(edit self) {
-  @follow_to_origin()
-  while @motion == :tracing { @tick() }
-}
-
 test "every braking step is told with its own cause, and no other step is" {
-  var game = after_replay(Call { driver: 3, start: 10, speed: 40 * mph, seconds: 5 })
+  var game = after_replay(call_to(4, "0:10", 40, 5))
   var told = Set<Cause>()
   for driver, track in copy game.run().tracks {
     for second, state in track {
-      game.go_to(driver, second)
+      go_to(edit game, Spot { driver, second })
       line = story(game)
       expect line.starts_with("Slowed") == (second > 0 and state.speed < track[second - 1].speed)
 
@@ -47,42 +27,42 @@ test "every braking step is told with its own cause, and no other step is" {
 }
 
 test "a call that's too heavy misses the deadline, and its wave is traced to it" {
-  var game = after_replay(Call { driver: 2, start: 0, speed: 10 * mph, seconds: 120 })
+  var game = after_replay(call_to(3, "0:00", 10, 120))
   expect outcome(game) == "Replay: slowest 6 mph, all over the summit by 4:00"
   expect coaching(game)
     == "Everyone kept rolling, but missed the deadline. Press r to change your call."
 
-  game.trace_all()
+  trace_all(edit game)
   expect story(game) == "Slowed from 55 mph to 10 mph, as you asked on the radio."
   expect coaching(game) == "This wave began with your own call. Press r to change it."
   expect game.known_bump() is none and not game.progress().has_found_cause
 }
 
 test "a call that's too late leaves the jam, whose cause can be found on the replay" {
-  var game = after_replay(Call { driver: 3, start: 60, speed: 40 * mph, seconds: 45 })
+  var game = after_replay(call_to(4, "1:00", 40, 45))
   expect outcome(game) == "Replay: 11 brought to a stop, all over the summit by 3:47"
 
-  game.trace_all()
+  trace_all(edit game)
   expect story(game) == "Slowed from 55 mph to 30 mph, to nurse the load over a speed bump."
   expect coaching(game).starts_with("This wave began at the bump, in spite of your call.")
   expect game.progress().has_found_cause
 }
 
 test "a replay that's a second past the deadline on the screen doesn't win" {
-  game = after_replay(Call { driver: 0, start: 0, speed: 20 * mph, seconds: 120 })
+  game = after_replay(call_to(1, "0:00", 20, 120))
   expect target_line(game.level().target) == "nobody under 5 mph, all over the summit by 3:30"
   expect outcome(game) == "Replay: slowest 5 mph, all over the summit by 3:31"
   expect not game.has_won()
 }
 
 // The wave has already brought #4 down to 25.1 mph when this call takes off the last tenth.
-const slight_call = Call { driver: 3, start: 51, speed: 25 * mph, seconds: 5 }
+const slight_call = call_to(4, "0:51", 25, 5)
 
 test "a call isn't credited with the braking that came just before it" {
   var game = after_replay(slight_call)
-  game.go_to(3, 52)
+  go_to(edit game, spot(4, "0:52"))
   expect story(game) == "Slowed from 55 mph to 25 mph, because #3 Otis had slowed ahead."
-  game.go_to(3, 53)
+  go_to(edit game, spot(4, "0:53"))
   expect story(game) == "Slowed a little, as you asked on the radio."
 }
 
@@ -117,7 +97,7 @@ test "the speed that a sentence says was lost is what its own cause took off" (c
     lost += before.speed - now.speed
     if now.cause is none { continue }
 
-    game.go_to(driver, second)
+    go_to(edit game, Spot { driver, second })
     from = units.speed(now.speed + lost)
     is_slight = from == units.speed(now.speed)
     expect story(game).starts_with(if is_slight { "Slowed a little" } else { "Slowed from {from}" })
@@ -125,24 +105,24 @@ test "the speed that a sentence says was lost is what its own cause took off" (c
 }
 
 test "a driver is holding the call's speed up to its last second, and the one behind isn't" {
-  var game = after_replay(Call { driver: 11, start: 90, speed: 15 * mph, seconds: 95 })
-  game.go_to(11, each(160, 185))
+  var game = after_replay(call_to(12, "1:30", 15, 95))
+  go_to(edit game, spot(12, each("2:40", "3:05")))
   expect story(game) == "Holding 15 mph, as you asked on the radio."
-  game.go_to(12, 160)
+  go_to(edit game, spot(13, "2:40"))
   expect story(game) == "Holding a steady speed."
-  game.go_to(11, 186)
+  go_to(edit game, spot(12, "3:06"))
   expect story(game).starts_with("Regaining speed.")
 }
 
 // With no call, the bump holds the egg truck at 30 mph from 0:45 to 0:47.
 test "a steady speed isn't put down to a call that hasn't begun, or that asks for another" {
   (start, speed, line) = each(
-    (46, 30, "Holding 30 mph, as you asked on the radio."),
-    (47, 30, "Holding a steady speed."),
-    (46, 35, "Holding a steady speed."),
+    ("0:46", 30, "Holding 30 mph, as you asked on the radio."),
+    ("0:47", 30, "Holding a steady speed."),
+    ("0:46", 35, "Holding a steady speed."),
   )
-  var game = after_replay(Call { driver: 1, start, speed: speed * mph, seconds: 5 })
-  game.go_to(1, 47)
+  var game = after_replay(call_to(2, start, speed, 5))
+  go_to(edit game, spot(2, "0:47"))
   expect story(game) == line
 }
 
@@ -155,8 +135,8 @@ fn expect_each_trail_to_end_fairly(replayed: Game) {
     for second, state in track {
       if state.cause is none or (state.speed > 0 and second != last_braking) { continue }
       var game = copy replayed
-      game.go_to(driver, second)
-      game.trace_all()
+      go_to(edit game, Spot { driver, second })
+      trace_all(edit game)
 
       links = game.trail?.links else panic("there's no trail")
       states = links.map(link => run.tracks[link.driver][link.second])
@@ -192,7 +172,7 @@ test "a jam that a call barely touched is traced through the call, to the bump" 
   var game = after_replay(slight_call)
   expect outcome(game) == "Replay: 11 brought to a stop, all over the summit by 3:47"
 
-  game.trace_all()
+  trace_all(edit game)
   expect story(game) == "Slowed from 55 mph to 30 mph, to nurse the load over a speed bump."
   expect coaching(game)
     == "This wave began at the bump, and your call added to it. Press r to change it."
@@ -207,11 +187,11 @@ test "a jam that a call barely touched is traced through the call, to the bump" 
 }
 
 test "deepening the Red Herring's harmless wave into a standstill doesn't find the cause" {
-  var game = after_replay(Call { driver: 2, start: 26, speed: 15 * mph, seconds: 120 }, 2)
-  game.go_to(15, 120)
+  var game = after_replay(call_to(3, "0:26", 15, 120), 2)
+  go_to(edit game, spot(16, "2:00"))
   expect game.state().speed == 0
 
-  game.trace_all()
+  trace_all(edit game)
   expect game.cursor.driver == 1 and coaching(game).contains("your call added to it")
   expect game.known_bump() is not none and not game.progress().has_found_cause
 }
@@ -224,8 +204,8 @@ test "what's said about stops at the end of a trail is true, wherever the trail 
   for driver, track in tracks.first_items(32) {
     for second, state in track {
       if state.cause is none { continue }
-      game.go_to(driver, second)
-      game.trace_all()
+      go_to(edit game, Spot { driver, second })
+      trace_all(edit game)
 
       line = coaching(game)
       links = game.trail?.links else panic("there's no trail")
@@ -239,7 +219,7 @@ test "what's said about stops at the end of a trail is true, wherever the trail 
 }
 
 test "a call that's late for being too slight isn't told to ask for less" {
-  slight = Call { driver: 13, start: 60, speed: 40 * mph, seconds: 30 }
+  slight = call_to(14, "1:00", 40, 30)
   expect after_replay(Call { ..slight, seconds: 25 }, 2).verdict() == :too_slow
   expect after_replay(Call { ..slight, seconds: 35 }, 2).verdict() == :dissolved
   expect coaching(after_replay(slight, 2))

@@ -1,24 +1,14 @@
+import /src/testing/moves { call_to, play, trace_all }
+
 // Wins the first level and finds its cause, and then takes a hint and misses on the second.
 fn played_game() -> Game {
   var game = Game.new()
-  game.follow_to_origin()
-  while game.motion == :tracing { game.tick() }
-  game.play(levels.all[0].solution)
+  trace_all(edit game)
+  play(edit game, levels.all[0].solution)
   game.change_level(1)
   game.take_hint()
-  game.play(Call { ..levels.all[1].solution, seconds: 5 })
+  play(edit game, Call { ..levels.all[1].solution, seconds: 5 })
   game
-}
-
-fn Game.play(edit self, call: Call) {
-  @withdraw_call()
-  @move_driver(call.driver - @cursor.driver)
-  @move_time(call.start - @cursor.second)
-  @open_radio()
-  @adjust_draft((call.speed - 40 * mph) / (5 * mph), (call.seconds - 20) / 5)
-  @send_call()
-  @finish_replay()
-  expect @run().call == call
 }
 
 test "a restored game has all that was earned, and opens on its briefing with no call" {
@@ -33,7 +23,7 @@ test "a restored game has all that was earned, and opens on its briefing with no
 
 test "a call at the very end of a level is restored" {
   var game = Game.new()
-  game.play(Call { driver: 23, start: 250, speed: 10 * mph, seconds: 120 })
+  play(edit game, call_to(24, "4:10", 10, 120))
   expect Game.restore(game.saved())?.logbooks == game.logbooks
 }
 
