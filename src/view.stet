@@ -11,7 +11,7 @@ import ./palette { Pace }
 import ./roadside
 import ./words
 
-const frame_time = 40ms
+pub const frame_time = 40ms
 
 // Following a whole chain takes about this long, however many links it has.
 const tracing_time = 4s

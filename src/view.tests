@@ -1,48 +1,12 @@
 // A Session runs the view with no terminal.
 import ./score
-import ./testing/keys {
-  down, end, escape, home, keys_to_draft, left, page_down, page_up, right, up,
-}
-import ./testing/moves { call_to, finish_tracing, go_to, spot }
+import ./testing/keys { down, end, escape, home, left, page_down, page_up, right, up }
+import ./testing/moves { call_to, go_to, spot }
+import ./testing/player { Player }
 import ./traffic { Call }
 
-type Player { game: Game, session: ui.Session }
-
-// A player who has just closed the level's briefing.
-fn Player.new(level_index: Size = 0) -> Player {
-  var player = Player { game: Game.new(level_index), session: ui.Session.new((80, 24)) }
-  player.press("\r")
-  player
-}
-
-fn Player.screen(edit self) -> Text {
-  edit game = @game
-  @session
-    .render((edit provider) => with ui.View = edit provider { show(edit game, is_saving: false) })
-    .text()
-}
-
-fn Player.press(edit self, keys: Str) {
-  @session.send_keys(keys)
-  _ = @screen()
-}
-
-fn Player.wait(edit self, frames: Int) {
-  for _ in 0..frames {
-    @session.advance(frame_time)
-    _ = @screen()
-  }
-}
-
-// Makes this call with the keys alone, whatever the last one was.
-fn Player.call(edit self, call: Call) {
-  @press(keys_to_draft(call, @game.level()))
-  expect @game.drafted_call() == call
-  @press("\r")
-}
-
 test "a level opens with its briefing, on a truck that's standing still" {
-  var player = Player { game: Game.new(), session: ui.Session.new((80, 24)) }
+  var player = Player.at_briefing()
   expect player.screen().contains("the patrol reports")
   player.press("\r")
   expect not player.screen().contains("the patrol reports")
@@ -311,16 +275,6 @@ test "the radio shows the cost of the draft" {
   expect player.screen().contains("at 14:20 ease off to 10 mph for 120 seconds.\" Cost 5400.")
 }
 
-// Makes this call, and skips to its result.
-fn Player.try_call(edit self, call: Call) {
-  @call(call)
-  @press("\r")
-}
-
-fn Player.heading(edit self) -> Text { @screen().lines()[0] }
-
-fn Player.score_line(edit self) -> Text { @screen().lines()[3].trim() }
-
 test "each replay gives its cost and stars, and the heading has those of the best" {
   var player = Player.new()
   player.try_call(call_to(4, "0:51", 25, 5))
@@ -374,16 +328,6 @@ test "every level has a three-star call that can be made from the keyboard" {
   player.try_call(call)
   expect player.score_line() == "Cost {cost}, three stars. A new best!"
   expect player.heading().contains("★★★")
-}
-
-// The line of the logbook that's selected, with single spaces between its words.
-fn Player.selection(edit self) -> Text {
-  edit game = @game
-  frame = @session.render((edit provider) => with ui.View = edit provider {
-    show(edit game, is_saving: false)
-  })
-
-  ui.highlighted_text(frame).words().list().join(" ")
 }
 
 test "an empty logbook says so, and gives the result with no call and the costs for stars" {
@@ -586,20 +530,6 @@ test "when the best call is deleted, the one that tied with it is best" {
   expect player.score_line().starts_with("Cost 450, two stars. Entry 2 stays best.")
 }
 
-// Presses T at this spot, and returns the links that it followed.
-fn Player.trace_from(edit self, start: Spot) -> List<Spot> {
-  go_to(edit @game, start)
-  @press("T")
-  finish_tracing(edit @game)
-  (@game.trail else panic("there's no trail")).followed()
-}
-
-// Whether this is a whole line of the screen, and no line is cut off.
-fn Player.sees(edit self, line: Str) -> Bool {
-  screen = @screen()
-  screen.lines().any(shown => shown.trim() == line) and not screen.contains("…")
-}
-
 fn Player.sees_bump(edit self) -> Bool { @screen().lines().any(row => row.ends_with("bump")) }
 fn Player.has_found_cause(edit self) -> Bool { @heading().contains("[x] cause found") }
 
@@ -695,7 +625,7 @@ test "a wave can come in spite of a call, be added to by it, or begin with it" {
 }
 
 test "Page Up and Page Down move by ten drivers, and each is told as they are" {
-  var player = Player { game: Game.new(), session: ui.Session.new((80, 24)) }
+  var player = Player.at_briefing()
   for (keys, driver, story) in [
     (" ", "#24 Opal", "Standing still, with no crash and no roadworks ahead."),
     (page_up, "#14 Pearl", "Regaining speed. This empty truck needs 9 seconds for each 10 mph."),
