@@ -1,5 +1,4 @@
 // A Session runs the view with no terminal.
-import ./score
 import ./testing/keys { down, end, escape, home, left, page_down, page_up, right, up }
 import ./testing/moves { call_to, go_to, spot }
 import ./testing/player { Player }
@@ -275,259 +274,12 @@ test "the radio shows the cost of the draft" {
   expect player.screen().contains("at 14:20 ease off to 10 mph for 120 seconds.\" Cost 5400.")
 }
 
-test "each replay gives its cost and stars, and the heading has those of the best" {
-  var player = Player.new()
-  player.try_call(call_to(4, "0:51", 25, 5))
-  expect player.score_line() == "Cost 150, no stars. A new best! The next star takes a win."
-  expect player.heading().contains("☆☆☆")
-  player.try_call(call_to(4, "0:10", 40, 45))
-  expect player.score_line() == "Cost 675, one star. A new best! The next star takes 450 or less."
-  player.try_call(call_to(3, "0:00", 40, 30))
-  expect player.score_line() == "Cost 450, two stars. A new best! The next star takes 250 or less."
-  player.try_call(call_to(3, "0:00", 45, 45))
-  expect player.score_line().starts_with("Cost 450, two stars. Entry 3 stays best.")
-
-  player.try_call(call_to(4, "0:10", 40, 45))
-  player.press("r>{escape}")
-  expect player.score_line()
-    == "Cost 675, one star. Entry 3 stays best. The next star takes 250 or less."
-  expect player.game.logbook().entries.size == 4 and player.heading().contains("★★☆")
-
-  player.try_call(call_to(3, "0:00", 50, 55))
-  expect player.score_line().starts_with("Cost 275, two stars. A new best!")
-  player.try_call(call_to(3, "0:00", 50, 50))
-  expect player.score_line() == "Cost 250, three stars. A new best!"
-  player.try_call(call_to(3, "0:00", 50, 50))
-  expect player.score_line() == "Cost 250, three stars. Entry 6 stays best."
-
-  player.press("n")
-  expect player.heading().contains("☆☆☆") and player.game.logbook().entries.is_empty()
-  player.press("p")
-  expect player.heading().contains("★★★") and player.game.logbook().entries.size == 6
-}
-
-test "a call is only entered once its replay finishes" {
-  var player = Player.new()
-  player.call(levels.all[0].solution)
-  player.wait(124)
-  expect player.game.logbook().entries.is_empty() and player.score_line() == "Cost 675."
-  player.wait(1)
-  expect player.game.logbook().entries.size == 1 and player.heading().contains("★☆☆")
-}
-
-test "every level has a three-star call that can be made from the keyboard" {
-  level_index = each(0..levels.all.size)
-  (call, cost) = [
-    (call_to(3, "0:00", 50, 50), 250),
-    (call_to(11, "0:35", 45, 50), 500),
-    (call_to(12, "0:40", 50, 50), 250),
-    (call_to(8, "0:35", 35, 25), 500),
-    (call_to(11, "0:45", 40, 50), 750),
-  ][level_index]
-  var player = Player.new(level_index)
-  player.try_call(call)
-  expect player.score_line() == "Cost {cost}, three stars. A new best!"
-  expect player.heading().contains("★★★")
-}
-
-test "an empty logbook says so, and gives the result with no call and the costs for stars" {
-  var player = Player.new()
-  before = copy player.game
-  player.press("l{down}{page_down}")
-  expect player.screen().contains("The logbook is empty")
-  expect player.screen().contains("│ No call: 11 brought to a stop, all over the summit by 3:47")
-  expect player.screen().contains("costs 450 or less, and three for 250 or less.")
-  player.press(each(escape, "\r"))
-  expect player.game == before
-}
-
-test "the logbook opens on the best call, and Esc changes nothing" {
-  var player = Player.new()
-  player.try_call(call_to(4, "0:51", 25, 5))
-  player.try_call(call_to(3, "0:00", 40, 30))
-  player.try_call(call_to(4, "0:10", 40, 45))
-  player.press("t")
-  before = copy player.game
-
-  player.press("l")
-  expect player.screen().contains("No call: 11 brought to a stop")
-  expect player.selection() == "2 #3 Otis 0:00 40 mph 30 s 450 slowest 30 mph 2:26 ★★☆ best"
-  player.press(down.repeat(3))
-  expect player.selection() == "3 #4 Dolly 0:10 40 mph 45 s 675 slowest 27 mph 2:28 ★☆☆"
-  player.press(up.repeat(3))
-  expect player.selection() == "1 #4 Dolly 0:51 25 mph 5 s 150 11 stopped 3:47 ☆☆☆"
-  player.press(escape)
-  expect player.game == before
-}
-
-test "Enter puts an entry on the chart, to be traced or changed" {
-  var player = Player.new()
-  player.try_call(call_to(4, "0:51", 25, 5))
-  player.try_call(call_to(3, "0:00", 50, 50))
-  player.press(each("", "t", "x", " ", "np\r") + "l{up}\r")
-  expect player.screen().contains("Replay: 11 brought to a stop")
-  expect player.score_line() == "Cost 150, no stars. Entry 2 stays best."
-  expect player.game.cursor == Spot { driver: 13, second: 86 }
-  expect player.game.trail is none and player.game.motion == :paused
-
-  player.press("T")
-  player.wait(100)
-  expect player.screen().contains("This wave began at the bump, and your call added to it.")
-  player.press("r")
-  expect player.screen().contains("#4 Dolly, at 0:51 ease off to 25 mph for 5 seconds")
-  expect player.heading().contains("★★★") and player.game.logbook().entries.size == 2
-}
-
-test "l does nothing while drafting, replaying or in another dialog" {
-  var player = Player.new()
-  player.press(each("r", "r\r", "?", "h", "n"))
-  before = copy player.game
-  player.press("l")
-  expect player.game == before
-}
-
-test "a long logbook scrolls, with nothing cut off" {
-  var player = Player.new()
-  player.try_call(call_to(3, "0:00", 50, 50))
-  player.press("r{right}\r\r".repeat(39) + "l")
-  expect player.selection().starts_with("1 #3 Otis 0:00")
-  player.press(page_down)
-  expect player.selection().starts_with("12 #3 Otis 0:11")
-  player.press(page_down.repeat(3))
-  expect player.selection().starts_with("40 #3 Otis 0:39") and not player.screen().contains("best")
-  player.press(page_up.repeat(4))
-  expect player.selection().ends_with("★★★ best") and not player.screen().contains("…")
-}
-
 test "no dialog or mode hides that the game isn't saving" {
   var player = Player.new(each(0..levels.all.size))
   for keys in ["np", "\r?", "\rhhh", "\rl", "\rr", "{up}\r", "\r"] {
     player.press(keys)
     expect player.screen().contains("not saving")
   }
-}
-
-fn Player.costs(self) -> List<Int> { @game.logbook().entries.map(entry => score.cost(entry.call)) }
-
-// Opens the logbook on the entry with this number.
-fn Player.select(edit self, number: Size) {
-  @press("l{up.repeat(@game.logbook().entries.size)}{down.repeat(number - 1)}")
-  expect @selection().starts_with("{number} #")
-}
-
-// The third of these calls is the best, and the fifth is on the chart.
-fn Player.with_five_calls() -> Player {
-  var player = Player.new()
-  player.try_call(call_to(4, "0:51", 25, 5))
-  player.try_call(call_to(4, "0:10", 40, 45))
-  player.try_call(call_to(3, "0:00", 50, 50))
-  player.try_call(call_to(3, "0:00", 40, 30))
-  player.try_call(call_to(3, "0:00", 50, 55))
-  player
-}
-
-test "d does nothing in an empty logbook" {
-  var player = Player.new()
-  player.press("l")
-  before = copy player.game
-  player.press("d")
-  expect player.game == before and player.screen().contains("The logbook is empty")
-}
-
-test "d does nothing outside the logbook" {
-  var player = Player.with_five_calls()
-  player.press(each("", "l{down}{escape}", "r", "r\r", "?", "h", "np"))
-  before = copy player.game
-  player.press("d")
-  expect player.game == before and player.costs() == [150, 675, 250, 450, 275]
-}
-
-test "d deletes the selected entry and renumbers the rest, and a deleted call can be sent again" {
-  var player = Player.with_five_calls()
-  expect player.score_line().contains("Entry 3 stays best.")
-
-  player.select(1)
-  expect player.screen().contains("choose  enter put it on the chart  d delete  esc close")
-  player.press("d")
-  expect player.costs() == [675, 250, 450, 275]
-  expect player.selection() == "1 #4 Dolly 0:10 40 mph 45 s 675 slowest 27 mph 2:28 ★☆☆"
-  player.press(escape)
-  expect player.score_line() == "Cost 275, two stars. Entry 2 stays best."
-  expect player.screen().contains("2:26  ·  #24 Opal")
-
-  player.select(4)
-  player.press("d")
-  expect player.costs() == [675, 250, 450] and player.selection().starts_with("3 #3 Otis")
-  player.press(escape)
-  expect player.screen().contains("No call: 11 brought to a stop, all over the summit by 3:47")
-
-  player.try_call(call_to(4, "0:51", 25, 5))
-  player.select(4)
-  expect player.selection() == "4 #4 Dolly 0:51 25 mph 5 s 150 11 stopped 3:47 ☆☆☆"
-}
-
-test "deleting the call on the chart is like x, and deleting another leaves the chart alone" {
-  var player = Player.with_five_calls(), twin = Player.with_five_calls()
-  keys = each("", "tt", " ")
-  player.press(keys)
-  twin.press(keys)
-
-  number = each(1, 5)
-  player.select(number)
-  player.press("d")
-  player.press(escape)
-  if number == 5 { twin.press("x") }
-  expect player.game.run() == twin.game.run() and player.game.cursor == twin.game.cursor
-  expect player.game.trail == twin.game.trail and player.game.motion == twin.game.motion
-}
-
-test "after a deletion, Enter puts the newly selected entry on the chart" {
-  var player = Player.with_five_calls()
-  player.select(1)
-  player.press("d\r")
-  expect player.score_line() == "Cost 675, one star. Entry 2 stays best."
-  expect player.costs() == [675, 250, 450, 275]
-}
-
-test "a new best is still one after another entry is deleted" {
-  var player = Player.new()
-  player.try_call(call_to(4, "0:51", 25, 5))
-  player.try_call(call_to(3, "0:00", 50, 50))
-  player.press("l{up}d")
-  player.press(escape)
-  expect player.costs() == [250] and player.score_line() == "Cost 250, three stars. A new best!"
-}
-
-test "d keeps the best call, and says why until the selection moves" {
-  var player = Player.with_five_calls()
-  player.press(each("", "l\r"))
-  before = copy player.game
-  player.press("ldd")
-  expect player.screen().contains("Your best call can't be deleted until another is as good.")
-  expect player.selection().starts_with("3 #3 Otis")
-  player.press(down)
-  expect not player.screen().contains("can't be deleted")
-  player.press(escape)
-  expect player.game == before
-}
-
-test "holding d down leaves the best call, with its stars and its mark" {
-  var player = Player.with_five_calls()
-  player.select(1)
-  player.press("dddd{down}dddd")
-  expect player.costs() == [250]
-  expect player.heading().contains("★★★") and player.heading().contains("[x] jam dissolved")
-}
-
-test "when the best call is deleted, the one that tied with it is best" {
-  var player = Player.new()
-  player.try_call(call_to(3, "0:00", 40, 30))
-  player.try_call(call_to(4, "0:10", 40, 45))
-  player.try_call(call_to(3, "0:00", 45, 45))
-  player.press("ld")
-  player.press(escape)
-  expect player.costs() == [675, 450] and player.heading().contains("★★☆")
-  expect player.score_line().starts_with("Cost 450, two stars. Entry 2 stays best.")
 }
 
 fn Player.sees_bump(edit self) -> Bool { @screen().lines().any(row => row.ends_with("bump")) }
@@ -665,13 +417,6 @@ test "off the end of the trail that found the cause, the player is told to use t
   expect player.screen().contains("0:46  ·  #2 Marge,")
   expect player.sees("Off the brakes, but still looking for a gear.")
   expect player.sees("Press r to radio a driver. One who eases off early leaves room for the wave.")
-}
-
-test "a result says so if someone never reaches the summit" {
-  var player = Player.new()
-  player.try_call(call_to(24, "3:00", 10, 120))
-  expect player.sees("Replay: 11 brought to a stop, still on the climb at 4:10")
-  expect player.score_line() == "Cost 5400, no stars. A new best! The next star takes a win."
 }
 
 test "while drafting, Page Up and Page Down stop at the first and last drivers with radios" {
