@@ -3,8 +3,10 @@ import extra/term_ui as ui
 import extra/tui { Frame }
 import /src/causes { Spot }
 import /src/game { Game }
+import /src/levels
 import /src/traffic { Call }
 import /src/view
+import /src/words
 import ./keys { keys_to_draft }
 import ./moves { finish_tracing, go_to }
 
@@ -76,4 +78,26 @@ pub fn Player.sees(edit self, line: Str) -> Bool {
 // The line of the logbook that's selected, with single spaces between its words.
 pub fn Player.selection(edit self) -> Text {
   ui.highlighted_text(@frame()).words().list().join(" ")
+}
+
+// Checks what has to hold on every screen, whatever was pressed to get there.
+pub fn Player.check(edit self) {
+  (level, run) = (@game.level(), @game.run())
+  if run.call is some(call) {
+    expect level.refusal(call.driver, call.start) is none
+    expect levels.slowest_call <= call.speed <= levels.fastest_call
+    expect levels.shortest_call <= call.seconds <= levels.longest_call
+    expect words.score_line(@game, call).char_count() < 80
+  }
+
+  // A trail belongs to the run that's on the chart.
+  if @game.trail is some(trail) { expect causes.chain_from(run, trail.links[0]) == trail.links }
+  for line in [
+    words.status(@game),
+    words.story(@game),
+    words.coaching(@game),
+    words.outcome(@game),
+  ] {
+    expect line.char_count() < 80
+  }
 }
