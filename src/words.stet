@@ -139,6 +139,15 @@ fn reason(game: Game, cause: Cause) -> Text {
 
 // What the player might do next.
 pub fn coaching(game: Game) -> Text {
+  // A call can be late by being too heavy, or by being too slight to soak up the whole wave. So the
+  // player is never told to ask for less, or for more.
+  claim if game.run().call is not none
+      and game.motion != :replaying
+      and game.trail is none
+      and game.verdict() == :too_late {
+    result == "Everyone kept rolling, but missed the deadline. Press r to change your call."
+  }
+
   if game.draft is not none { return radio_coaching(game) }
   if game.motion == :replaying and game.run().call is some(call) { return radio_call(call) }
   if game.trail_ending() is some(ending) { return at_origin(game, ending) }
@@ -179,7 +188,6 @@ fn verdict_coaching(game: Game) -> Text {
       "Everyone keeps rolling, on every climb. That's a big ten-four!"
     :dissolved => "Everyone keeps rolling! Press n for the next level."
     :too_slow => "Someone got too slow. Press t to trace why, or r to change your call."
-    // A call can be late by being too heavy, or by being too slight to soak up the whole wave.
     :too_late => "Everyone kept rolling, but missed the deadline. Press r to change your call."
   }
 }

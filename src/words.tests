@@ -226,30 +226,16 @@ test "a call that's late for being too slight isn't told to ask for less" {
     == "Everyone kept rolling, but missed the deadline. Press r to change your call."
 }
 
-test "after a late finish, the player is only told to ask for less or more if that can win" {
-  set_time_limit(120s)
-  (level_index, driver, start) = each((0, 2, 0), (1, 10, 0), (2, 13, 60), (2, 14, 64), (3, 9, 30))
-  var wins = List<Call>(), misses = List<(Call, Text)>()
-  for speed in 10 * mph..=50 * mph by 5 * mph {
-    for seconds in 5..=120 by 5 {
-      call = Call { driver, start, speed, seconds }
-      game = after_replay(call, level_index)
-      if game.verdict() == :dissolved { wins.push(call) }
-      if game.verdict() == :too_late { misses.push((call, coaching(game))) }
-    }
-  }
-
-  expect not misses.is_empty()
-  for (miss, line) in misses {
-    expect line.contains("missed the deadline")
-
-    // Today's line points neither way, so these only run if it's reworded.
-    if line.contains("less") {
-      expect wins.any(win => win.speed >= miss.speed and win.seconds <= miss.seconds)
-    }
-
-    if line.contains("more") {
-      expect wins.any(win => win.speed <= miss.speed and win.seconds >= miss.seconds)
-    }
-  }
+test "the slightest and the heaviest late calls to a driver are told the same" {
+  (level_index, slightest, heaviest) = each(
+    (0, call_to(3, "0:00", 10, 65), call_to(3, "0:00", 10, 120)),
+    (1, call_to(11, "0:00", 30, 35), call_to(11, "0:00", 30, 120)),
+    (2, call_to(14, "1:00", 40, 30), call_to(14, "1:00", 30, 120)),
+    (2, call_to(15, "1:04", 40, 30), call_to(15, "1:04", 20, 120)),
+    (3, call_to(10, "0:30", 30, 50), call_to(10, "0:30", 30, 120)),
+  )
+  game = after_replay(each(slightest, heaviest), level_index)
+  expect game.verdict() == :too_late
+  expect coaching(game)
+    == "Everyone kept rolling, but missed the deadline. Press r to change your call."
 }
