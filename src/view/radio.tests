@@ -115,11 +115,17 @@ test "every level can be won from the keyboard" {
 
 test "the README's walkthrough earns both marks on the first level, and none on the next" {
   var player = Player.new()
+  expect player.screen().contains("#24 Opal") and player.screen().contains("Standing still")
+  player.press("t")
+  expect player.screen().contains("because #23 Luis had slowed ahead")
   player.press("T")
   player.wait(100)
+  expect player.screen().contains("Found it!") and player.screen().contains("egg truck")
   player.press("r{home}{down}{down}>>>>>>")
   expect player.screen().contains("#4 Dolly, at 0:00 ease off to 40 mph for 50 seconds")
   player.press("\r\r")
+  expect player.screen().contains("Everyone keeps rolling!")
+  expect player.score_line().starts_with("Cost 750, one star.")
   expect player.screen().contains("[x] cause found [x] jam dissolved")
   player.press("n\r")
   expect player.screen().contains("[ ] cause found [ ] jam dissolved")
